@@ -1,0 +1,56 @@
+// Sheets for the tests of every module. The form's measurements are written out again here, from
+// legacy/omr.h, so that a slip in the reader's copy of them fails a test.
+import ./scan { ChoiceCount, Darkness, Position, QuestionCount, Row, Scan }
+
+// A sheet that was fed perfectly, with these bubbles for each question.
+pub fn upright(questions: [List<Darkness>]) -> Scan {
+  var rows = List<Row>()
+  for at, bubbles in questions { rows.push(Row { position: 200 + 40 * at, bubbles }) }
+  Scan {
+    serial: 1001,
+    questions: questions.size,
+    choices: questions[0].size,
+    length: u16(260 + 40 * questions.size),
+    rows,
+  }
+}
+
+// The same sheet, fed bottom edge first.
+pub fn reversed(sheet: Scan) -> Scan {
+  rows = sheet.rows.reversed()
+    .map(row => Row { position: Int(sheet.length) - row.position, bubbles: row.bubbles.reversed() })
+
+  Scan { ..sheet, rows }
+}
+
+pub fn without_row(sheet: Scan, at: Int) -> Scan {
+  Scan { ..sheet, rows: sheet.rows[..at] + sheet.rows[at + 1..] }
+}
+
+// Generated values that make any scan at all. A Scan's own `where` is too hard to meet by chance.
+pub data AnyScan {
+  serial: u32,
+  questions: QuestionCount,
+  choices: ChoiceCount,
+  length: u16,
+  rows: List<(Position, [Darkness; 8])>,
+}
+
+pub fn AnyScan.scan(self) -> Scan {
+  rows = @rows.first_items(255)
+    .map(((position, bubbles)) => Row { position, bubbles: copy bubbles[..@choices] })
+
+  Scan { serial: @serial, questions: @questions, choices: @choices, length: @length, rows }
+}
+
+// The largest record, with every bit of its rows set.
+pub fn largest() -> Scan {
+  row = Row { position: 16_383, bubbles: [63, 63, 63, 63, 63, 63, 63, 63] }
+  Scan {
+    serial: 0xffff_ffff,
+    questions: 200,
+    choices: 8,
+    length: 0xffff,
+    rows: List.filled(255, row),
+  }
+}
