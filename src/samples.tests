@@ -54,3 +54,17 @@ pub fn largest() -> Scan {
     rows: List.filled(255, row),
   }
 }
+
+// The text that `pack` takes.
+pub fn listing(scans: [Scan]) -> Text {
+  var text = ""
+  for sheet in scans {
+    text += "sheet {sheet.serial} questions {sheet.questions} choices {sheet.choices} "
+    text += "length {sheet.length}\n"
+    for row in sheet.rows {
+      text += "{row.position} {row.bubbles.map(darkness => "{darkness}").join(" ")}\n"
+    }
+  }
+
+  text
+}
