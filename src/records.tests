@@ -1,0 +1,71 @@
+import ./legacy { Legacy }
+import ./samples { AnyScan }
+
+fn pieces(file: [u8]) -> List<Piece> {
+  var found = List<Piece>(), at = 0
+  while at < file.size {
+    piece = first_piece(file[at..])
+    at += piece.size
+    found.push(piece)
+  }
+
+  found
+}
+
+fn whole(sheet: Scan) -> Piece { Piece { size: Legacy.pack(sheet).size, scan: sheet } }
+
+test "it reads what the C packer wrote" (batch: List<AnyScan>) {
+  scans = batch.map(sample => sample.scan())
+  expect pieces(scans.flat_map(sheet => Legacy.pack(sheet))) == scans.map(sheet => whole(sheet))
+}
+
+test "it reads the largest record" {
+  expect pieces(Legacy.pack(samples.largest())) == [whole(samples.largest())]
+}
+
+test "every darkness is read exactly, wherever it falls in a byte" {
+  for choices in 2..=8 {
+    for first in 0..64 {
+      sheet = samples.upright(List.filled_by(4, row => {
+        List.filled_by(choices, choice => Darkness((first + 7 * row + 21 * choice) % 64))
+      }))
+
+      record = Legacy.pack(sheet)
+      expect first_piece(record).scan == sheet and Legacy.read(record)?.scan == sheet
+    }
+  }
+}
+
+// The checksum is mended, so that this reaches records that the packer would never write.
+test "both readers refuse or read a changed record alike" (
+  sample: AnyScan,
+  place: u16,
+  byte: u8,
+  is_in_header: Bool,
+) {
+  var record = Legacy.pack(sample.scan())
+  record.truncate(record.size - 4)
+  record[Int(place) % if is_in_header { 13 } else { record.size }] = byte
+  record.put_be32(crc.crc32(0, record))
+
+  piece = first_piece(record)
+  expect piece.scan == Legacy.read(record[..piece.size])?.scan
+}
+
+test "a flipped bit or a cut loses only its own record" {
+  sheet = samples.upright([[1, 63, 2], [40, 0, 5]])
+  record = Legacy.pack(sheet)
+  for at in 0..record.size {
+    for bit in 0..8 {
+      var damaged = copy record
+      damaged[at] ^= u8(1) << bit
+      expect pieces(record + damaged + record)
+        == [whole(sheet), Piece { size: record.size, scan: none }, whole(sheet)]
+    }
+
+    if at > 0 {
+      cut = Piece { size: at, scan: none }
+      expect pieces(concat([record[..at], record, record[..at]])) == [cut, whole(sheet), cut]
+    }
+  }
+}
