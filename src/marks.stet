@@ -1,0 +1,110 @@
+// Tells marks from erasures, by how dark they are beside the same sheet's paper and pencil.
+import ./scan { Answer, Darkness, Row }
+
+// A bubble that's less than this much darker than the paper is empty.
+const min_visible = 6
+
+// How much of the pencil's strength makes a mark, and how much is too much for an erasure.
+const mark_percent = 65
+const unclear_percent = 40
+
+// Below this strength, an unclear mark could be too faint to see at all.
+const min_strength = 15
+
+// With fewer marks than this, one blot or erasure would set the strength.
+const min_marked_rows = 3
+
+pub data Pencil {
+  paper: Darkness,     // of an empty bubble
+  strength: Darkness,  // how much darker than that a usual mark is, or 0 if there are none
+  marked_rows: Size,
+}
+
+pub fn Pencil.measure(rows: [Row]) -> Pencil {
+  require not rows.is_empty() and every row in rows { not row.bubbles.is_empty() }
+
+  // Even with two choices, half of the bubbles are usually empty, so the lower quartile is paper.
+  all = rows.flat_map(row => row.bubbles).sorted()
+  paper = all[(all.size - 1) / 4]
+
+  // The upper quartile is a real mark even if most rows hold only an erasure, and a few blots don't
+  // move it.
+  marks = rows
+    .filter_map(row => row.bubbles.max())
+    .filter(darkest => darkest >= paper + min_visible)
+    .sorted()
+  strength = if marks.is_empty() { 0 } else { marks[(marks.size - 1) * 3 / 4] - paper }
+
+  Pencil { paper, strength, marked_rows: marks.size }
+}
+
+fn Pencil.is_reliable(self) -> Bool {
+  @strength >= min_strength and @marked_rows >= min_marked_rows
+}
+
+pub type Shade = empty | erasure | unclear | mark
+
+pub fn Pencil.shade(self, darkness: Darkness) -> Shade {
+  ink = Int(darkness) - @paper
+  if ink < min_visible { return :empty }
+  if 100 * ink >= mark_percent * Int(@strength) { return :mark }
+  if 100 * ink >= unclear_percent * Int(@strength) { :unclear } else { :erasure }
+}
+
+pub type Doubt = unknown_pencil | multiple_marks | unclear_mark | lone_erasure
+
+pub data Judgment { answer: Answer, doubt: Doubt? }
+
+// Whether someone looking at these bubbles would have no reason to dispute the answer: a choice is
+// visible, and over one and a half times as dark against the paper as any other, and a blank has
+// nothing to see.
+pub spec fn is_plain(answer: Answer, bubbles: [Darkness], paper: Int) -> Bool {
+  match answer {
+    :single(choice) => choice < bubbles.size
+      and bubbles[choice] >= paper + 10
+      and every other, darkness in bubbles {
+        other == choice or 2 * (bubbles[choice] - paper) > 3 * (darkness - paper)
+      }
+    :blank => every darkness in bubbles { darkness < paper + 6 }
+    :multiple => false
+  }
+}
+
+pub fn Pencil.judge(self, bubbles: [Darkness]) -> Judgment {
+  require bubbles.size <= 8
+
+  claim if result.doubt is none { is_plain(result.answer, bubbles, @paper) }
+
+  // One mark, with nothing but erasures beside it, doesn't trouble a person.
+  claim if @strength >= 15 and @marked_rows >= 3 {
+    every choice, chosen in bubbles {
+      if 100 * (chosen - @paper) >= 65 * @strength and every other, darkness in bubbles {
+        other == choice or 100 * (darkness - @paper) < 40 * @strength
+      } {
+        result.answer is :single(found) and found == choice and result.doubt is none
+      }
+    }
+  }
+
+  first_mark = bubbles.find_where(darkness => @shade(darkness) == :mark)
+  last_mark = bubbles.find_last_where(darkness => @shade(darkness) == :mark)
+  answer: Answer = match first_mark {
+    none => :blank
+    some(choice) => if first_mark == last_mark { :single(choice) } else { :multiple }
+  }
+
+  Judgment { answer, doubt: @doubt(answer, bubbles) }
+}
+
+fn Pencil.doubt(self, answer: Answer, bubbles: [Darkness]) -> Doubt? {
+  if not @is_reliable() { return :unknown_pencil }
+  if answer == :multiple { return :multiple_marks }
+  if bubbles.any(darkness => @shade(darkness) == :unclear) { return :unclear_mark }
+
+  // With no mark to replace it, what looks like an erasure may be a very light answer.
+  if answer == :blank and bubbles.any(darkness => @shade(darkness) == :erasure) {
+    return :lone_erasure
+  }
+
+  none
+}
