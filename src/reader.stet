@@ -1,0 +1,60 @@
+// The new reader. It's given one sheet's scan and can reach nothing else, so neither an answer key,
+// another sheet nor the old reader can influence how a mark is read.
+import ./marks { Judgment, Pencil }
+import ./scan { Darkness, Scan }
+import ./timing { Fault, Feed }
+
+// One question's bubbles from A on, and what was made of them.
+pub data Response { bubbles: List<Darkness>, judgment: Judgment }
+
+// There's an item in `responses` for each question, which is none if its row is missing.
+pub data Sheet { feed: Feed, pencil: Pencil, responses: List<Response?> }
+
+pub type Reading = judged(Sheet) | refused(Fault)
+
+pub fn read_sheet(scan: Scan) -> Reading uses nothing {
+  claim if result is :judged(sheet) { sheet.responses.size == scan.questions }
+
+  // A question is answered from the row beside it and no other, and is missing only if there's
+  // none.
+  claim if result is :judged(sheet) {
+    every question, found in sheet.responses {
+      if found is some(response) {
+        any row in scan.rows {
+          timing.is_beside(row, question, sheet.feed, scan.questions)
+            and timing.shows(row, response.bubbles, sheet.feed)
+        }
+      } else {
+        every row in scan.rows {
+          not timing.is_beside(row, question, sheet.feed, scan.questions)
+        }
+      }
+    }
+  }
+
+  claim if result is :judged(sheet) {
+    every found in sheet.responses {
+      if found is some(response) and response.judgment.doubt is none {
+        marks.is_plain(response.judgment.answer, response.bubbles, sheet.pencil.paper)
+      }
+    }
+  }
+
+  layout = match timing.place(scan) {
+    :placed(placed) => placed
+    :refused(fault) => return :refused(fault)
+  }
+
+  pencil = Pencil.measure(scan.rows)
+  responses = layout.questions.map(found => {
+    found.map(bubbles => Response { bubbles, judgment: pencil.judge(bubbles) })
+  })
+
+  :judged(Sheet { feed: layout.feed, pencil, responses })
+}
+
+// Returns none if the question's row is missing, or the whole sheet was refused.
+pub fn Reading.response(self, question: Size) -> read Response? {
+  :judged(sheet) = self else return none
+  sheet.responses[question]
+}
