@@ -1,0 +1,90 @@
+// Compares the new reader with the old one, and decides which answers need a person.
+import ./legacy { OldReading }
+import ./marks { Doubt }
+import ./reader { Reading }
+import ./scan { Answer, Scan }
+import ./timing { Fault }
+
+pub type Reason = raw_values_differ | refused(Fault) | missing_row | doubtful(Doubt) | changed
+
+// An answer is none if that reader has none that can be used.
+pub type Verdict {
+  pub readonly new_answer: Answer?,
+  pub readonly old_answer: Answer?,
+  pub readonly reasons: List<Reason>,
+}
+  // **Every changed answer goes to review,** and so does every question with no answer.
+  claim if @reasons.is_empty() { @new_answer is not none and @new_answer == @old_answer }
+
+// Returns the answer that stands, or none if the question goes to review.
+pub fn Verdict.accepted(self) -> Answer? {
+  claim (result is none) == (not @reasons.is_empty())
+
+  if @reasons.is_empty() { @new_answer } else { none }
+}
+
+// There's a verdict for each question.
+pub data Comparison { reading: Reading, raw_values_match: Bool, verdicts: List<Verdict> }
+
+// `previous` is none if the old reader refused the record.
+pub fn compare(scan: Scan, previous: OldReading?) -> Comparison uses nothing {
+  claim result.verdicts.size == scan.questions
+  claim result.reading == reader.read_sheet(scan)
+  claim result.raw_values_match == (previous is some(theirs) and theirs.scan == scan)
+
+  // An answer stands exactly when the readers agree on it and on every raw value, and the new one
+  // has no doubt.
+  claim every question, verdict in result.verdicts {
+    (verdict.accepted() is not none)
+      == (previous is some(theirs)
+        and theirs.scan == scan
+        and result.reading.response(question) is some(response)
+        and response.judgment.doubt is none
+        and response.judgment.answer == theirs.answers[question])
+  }
+
+  // An answer that stands is the old reader's, and is plain to see in that question's own row.
+  claim every question, verdict in result.verdicts {
+    if verdict.accepted() is some(answer) {
+      previous is some(theirs)
+        and theirs.answers[question] == answer
+        and result.reading is :judged(sheet)
+        and sheet.responses[question] is some(response)
+        and marks.is_plain(answer, response.bubbles, sheet.pencil.paper)
+        and any row in scan.rows {
+          timing.is_beside(row, question, sheet.feed, scan.questions)
+            and timing.shows(row, response.bubbles, sheet.feed)
+        }
+    }
+  }
+
+  reading = reader.read_sheet(scan)
+
+  // Answers that came from other raw values may not even be for the same questions.
+  comparable = if previous?.scan == scan { previous } else { none }
+  verdicts = List.filled_by(scan.questions, question => {
+    decide(reading, question, comparable.map(theirs => theirs.answers[question]))
+  })
+
+  Comparison { reading, raw_values_match: comparable is not none, verdicts }
+}
+
+// `old_answer` is none if the raw values differ.
+fn decide(reading: Reading, question: Size, old_answer: Answer?) -> Verdict {
+  var reasons = List<Reason>()
+  if old_answer is none { reasons.push(:raw_values_differ) }
+
+  judgment = reading.response(question)?.judgment
+  if reading is :refused(fault) {
+    reasons.push(:refused(fault))
+  } else if judgment is none {
+    reasons.push(:missing_row)
+  }
+
+  if judgment is some(found) {
+    if found.doubt is some(doubt) { reasons.push(:doubtful(doubt)) }
+    if old_answer is some(answer) and answer != found.answer { reasons.push(:changed) }
+  }
+
+  Verdict { new_answer: judgment?.answer, old_answer, reasons }
+}

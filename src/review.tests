@@ -1,0 +1,67 @@
+import ./legacy { Legacy }
+import ./samples
+import ./scan { Darkness }
+
+fn old_reading(scan: Scan) -> OldReading {
+  Legacy.read(Legacy.pack(scan)) else panic("it was just packed")
+}
+
+fn reasons(scan: Scan) -> List<List<Reason>> {
+  compare(scan, old_reading(scan)).verdicts.map(verdict => verdict.reasons)
+}
+
+// A sheet whose answers are A, B, B and C.
+fn marked(darkness: Darkness) -> Scan {
+  samples.upright([[darkness, 2, 3], [2, darkness, 3], [3, darkness, 2], [2, 3, darkness]])
+}
+
+test "answers that both readers agree on stand" {
+  comparison = compare(marked(45), old_reading(marked(45)))
+  expect comparison.raw_values_match
+  expect comparison.verdicts.map(verdict => verdict.accepted())
+    == [:single(0), :single(1), :single(1), :single(2)]
+}
+
+test "light marks that the old reader missed are proposed, and go to review" {
+  verdict = compare(marked(22), old_reading(marked(22))).verdicts[0]
+  expect verdict == Verdict { new_answer: :single(0), old_answer: :blank, reasons: [:changed] }
+  expect verdict.accepted() is none
+}
+
+test "an erasure that the old reader took for a second mark goes to review" {
+  scan = samples.upright([[62, 10, 10], [10, 62, 10], [29, 10, 62]])
+  expect compare(scan, old_reading(scan)).verdicts[2]
+    == Verdict { new_answer: :single(2), old_answer: :multiple, reasons: [:changed] }
+}
+
+test "a doubt goes to review even if the readers agree" {
+  var scan = marked(45)
+  scan.rows[0].bubbles[1] = 22
+  scan.rows[1].bubbles[0] = 45
+  expect reasons(scan) == [[:doubtful(:unclear_mark)], [:doubtful(:multiple_marks)], [], []]
+}
+
+test "what the old reader shifted or read backward goes to review" {
+  expect reasons(samples.without_row(marked(45), 1)) == [[], [:missing_row], [:changed], [:changed]]
+  expect reasons(samples.reversed(samples.upright([[45, 2, 3], [2, 45, 3], [45, 3, 2]])))
+    == [[:changed], [], [:changed]]
+}
+
+test "all of a sheet that can't be placed goes to review" {
+  slipped: List<Reason> = [:refused(:wrong_length)]
+  expect reasons(Scan { ..marked(45), length: 460 }) == List.filled(4, slipped)
+}
+
+test "one raw value that differs sends the whole sheet to review" {
+  var misread = marked(45)
+  match each(0..4) {
+    0 => misread.rows[3].bubbles[0] += 1
+    1 => misread.rows[3].position += 1
+    2 => misread.serial += 1
+    else => misread.questions = 1
+  }
+
+  comparison = compare(marked(45), if each(true, false) { old_reading(misread) } else { none })
+  expect not comparison.raw_values_match
+  expect comparison.verdicts.all(verdict => verdict.reasons == [:raw_values_differ])
+}
