@@ -1,0 +1,149 @@
+// Writes a batch's results as three CSV tables, which README.md describes.
+import csv
+import ./reader { Reading }
+import ./review { Comparison, Reason, Verdict }
+import ./scan { Answer, Scan }
+
+const answer_columns: List<Text> = [
+  "record", "sheet", "question", "answer", "new_reader", "old_reader", "darkness", "erased",
+]
+
+const queue_columns: List<Text> = [
+  "record", "sheet", "question", "reasons", "new_reader", "old_reader", "darkness", "erased",
+]
+
+const sheet_columns: List<Text> = [
+  "record", "sheet", "offset", "bytes", "state", "raw_values", "missing_rows", "paper", "pencil",
+  "changed", "to_review",
+]
+
+pub data Totals {
+  sheets: Size = 0,
+  accepted: Size = 0,
+  to_review: Size = 0,
+  changed: Size = 0,
+  raw_mismatches: Size = 0,
+  damaged: Size = 0,
+}
+
+// No cell holds text from the input, so none can be taken for a spreadsheet's formula.
+pub type Report {
+  pub answers: csv.Writer,
+  pub queue: csv.Writer,
+  pub sheets: csv.Writer,
+  pub readonly totals: Totals = Totals {},
+}
+
+pub fn Report.new() -> Report {
+  Report {
+    answers: new_table(answer_columns),
+    queue: new_table(queue_columns),
+    sheets: new_table(sheet_columns),
+  }
+}
+
+fn new_table(columns: [Text]) -> csv.Writer {
+  var writer = csv.Writer.for_programs(',', line_ending: :lf)
+  writer.write_row(columns)
+  writer
+}
+
+// Serial numbers can repeat, as when a sheet is scanned again, so records are numbered too.
+fn Report.next_record(self) -> Text { "{@totals.sheets + @totals.damaged + 1}" }
+
+pub fn Report.add_damage(edit self, offset: Size, size: Size) {
+  record = @next_record()
+  @queue.write_row([record, "", "", "damaged_record", "", "", "", ""])
+  @sheets.write_row([record, "", "{offset}", "{size}", "damaged_record", "", "", "", "", "", ""])
+  @totals.damaged += 1
+}
+
+pub fn Report.add_sheet(edit self, offset: Size, size: Size, scan: Scan, comparison: Comparison) {
+  record = @next_record()
+  serial = "{scan.serial}"
+  for question, verdict in comparison.verdicts {
+    place = [record[..], serial[..], "{question + 1}"[..]]
+    evidence = evidence_cells(comparison.reading, question, verdict)
+    if verdict.accepted() is some(answer) {
+      write_question(edit @answers, place, answer_text(answer), evidence)
+    } else {
+      write_question(edit @answers, place, "review", evidence)
+      write_question(edit @queue, place, verdict.reasons.map(reason_name).join(" "), evidence)
+    }
+  }
+
+  to_review = comparison.verdicts.count(verdict => verdict.accepted() is none)
+  changed = comparison.verdicts.count(verdict => verdict.reasons.has(:changed))
+  raw_values = if comparison.raw_values_match { "same" } else { "different" }
+  (state, missing, paper, pencil) = match comparison.reading {
+    :judged(sheet) => (
+      sheet.feed.name,
+      "{sheet.responses.count(response => response is none)}",
+      "{sheet.pencil.paper}",
+      "{sheet.pencil.strength}",
+    )
+    :refused(fault) => (fault.name, "", "", "")
+  }
+
+  @sheets.write_row([
+    record,
+    serial,
+    "{offset}",
+    "{size}",
+    state,
+    raw_values,
+    missing,
+    paper,
+    pencil,
+    "{changed}",
+    "{to_review}",
+  ])
+
+  @totals.sheets += 1
+  @totals.accepted += comparison.verdicts.size - to_review
+  @totals.to_review += to_review
+  @totals.changed += changed
+  if not comparison.raw_values_match { @totals.raw_mismatches += 1 }
+}
+
+fn write_question(edit writer: csv.Writer, place: [Str], outcome: Str, evidence: [Text]) {
+  for cell in place { writer.write_cell(cell) }
+  writer.write_cell(outcome)
+  for cell in evidence { writer.write_cell(cell) }
+  writer.end_row()
+}
+
+// The columns from new_reader to erased.
+fn evidence_cells(reading: Reading, question: Size, verdict: Verdict) -> [Text; 4] {
+  var darkness = "", erased = ""
+  if reading is :judged(sheet) and sheet.responses[question] is some(response) {
+    for choice, bubble in response.bubbles {
+      if choice > 0 { darkness.push(' ') }
+      darkness.add_int(Int(bubble))
+      if sheet.pencil.shade(bubble) == :erasure { erased.add(letter(choice)) }
+    }
+  }
+
+  [answer_text(verdict.new_answer), answer_text(verdict.old_answer), darkness, erased]
+}
+
+fn letter(choice: Size) -> Str { "ABCDEFGH"[choice..choice + 1] }
+
+fn answer_text(answer: Answer?) -> Str {
+  match answer {
+    some(:single(choice)) => letter(choice)
+    some(:blank) => "blank"
+    some(:multiple) => "multiple"
+    none => ""
+  }
+}
+
+fn reason_name(reason: Reason) -> Text {
+  match reason {
+    :raw_values_differ => "raw_values_differ"
+    :refused(fault) => fault.name
+    :missing_row => "missing_row"
+    :doubtful(doubt) => doubt.name
+    :changed => "changed"
+  }
+}
