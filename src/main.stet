@@ -1,32 +1,49 @@
+// sheetscan read SCANS FOLDER
 // sheetscan pack LISTING > SCANS
 import cli
+import error
 import io
+import ./batch
 import ./legacy { Legacy }
 import ./listing { InvalidLine }
 
 // Reads packed answer sheet scans.
 type Command =
-  | pack(listing: cli.File)  // print a text listing as records, with the old packer
+  | read(scans: cli.File, folder: cli.File)  // write answers and a review queue to a new folder
+  | pack(listing: cli.File)                  // print a text listing as records, with the old packer
 
 Command is cli.Cli
 
+// Doubtful answers are routine, but damage or a raw value that differs is a fault to look into.
+fn read_scans(scans: Path, folder: Path) -> u8 {
+  totals = batch.save_results(io.read(scans), folder)
+  Console.print("sheets read: {totals.sheets}")
+  Console.print("answers accepted: {totals.accepted}")
+  Console.print("answers to review: {totals.to_review}, of which changed: {totals.changed}")
+  Console.print("sheets whose raw values differ: {totals.raw_mismatches}")
+  Console.print("damaged records: {totals.damaged}")
+
+  if totals.raw_mismatches > 0 or totals.damaged > 0 { 1 } else { 0 }
+}
+
 // Nothing is printed unless the whole listing is valid.
-fn pack(source: Path) {
+fn pack(source: Path) -> u8 {
   var packed = List<u8>()
   listing.each_scan(io.read_text(source), sheet => packed.append(Legacy.pack(sheet)))
   io.write_stdout(packed)
+  0
 }
 
 fn main() -> u8 {
   command = cli.read<Command>("sheetscan") catch e { return cli.report(e) }
   match command {
+    :read(scans, folder) => read_scans(scans.path(), folder.path())
     :pack(source) => pack(source.path())
   } catch e {
-    return match e {
+    match e {
       InvalidLine(line) => io.report(2, "sheetscan: line {line.number}: {line.problem.message}")
       io.Error(reason) => io.report(2, "sheetscan: {reason}")
+      error.Error(reason) => io.report(2, "sheetscan: {reason}")
     }
   }
-
-  0
 }

@@ -1,5 +1,7 @@
 // These tests run the real main on a simulated machine, with the real C code.
-import server/scenarios { CommandResult, run_command, write_file }
+import server/scenarios { CommandResult, check_all_or_nothing, read_file, run_command, write_file }
+import ./samples
+import ./scan { Scan }
 
 fn with_tool(scene: fn()) { scenarios.run(main, autostart: false, scene) }
 
@@ -13,5 +15,104 @@ test "pack prints nothing for a listing with a mistake" with scenarios {
     write_file("listing", "{sheet}200 0 63\n{sheet}200 0 64\n")
     expect run_command("pack listing") == refusal("line 4: a darkness is from 0 to 63")
     expect run_command("pack absent") == refusal("\"absent\": no such file or folder")
+  })
+}
+
+fn abc() -> Scan { samples.upright([[45, 2, 14], [2, 45, 3], [3, 2, 45]]) }
+
+fn write_scans(scans: [Scan]) {
+  write_file("scans", scans.flat_map(sheet => Legacy.pack(sheet)))
+}
+
+// Returns a table's lines, without its header.
+fn table_lines(path: Str) -> List<Text> {
+  text = read_file(path) else panic("{path} wasn't written")
+  text.lines()[1..].map(line => "{line}")
+}
+
+test "read writes the three tables, and prints totals" with scenarios {
+  with_tool(() => {
+    write_scans([samples.reversed(samples.upright([[45, 2, 14], [2, 45, 3], [45, 2, 3]]))])
+    stdout = """
+      sheets read: 1
+      answers accepted: 1
+      answers to review: 2, of which changed: 2
+      sheets whose raw values differ: 0
+      damaged records: 0
+
+      """
+    expect run_command("read scans out") == CommandResult { stdout }
+    expect table_lines("out/answers.csv")
+      == ["1,1001,1,review,A,C,45 2 14,C", "1,1001,2,B,B,B,2 45 3,", "1,1001,3,review,A,C,45 2 3,"]
+    expect table_lines("out/review.csv")
+      == ["1,1001,1,changed,A,C,45 2 14,C", "1,1001,3,changed,A,C,45 2 3,"]
+    expect table_lines("out/sheets.csv") == ["1,1001,0,29,reversed,same,0,2,43,2,2"]
+  })
+}
+
+test "an empty file is a batch with no sheets" with scenarios {
+  with_tool(() => {
+    write_scans([])
+    expect run_command("read scans out").exit_code == 0
+    expect table_lines("out/answers.csv") == []
+  })
+}
+
+test "damage is queued and exits with 1, and the sheets around it are read" with scenarios {
+  with_tool(() => {
+    record = Legacy.pack(abc())
+    write_file("scans", concat([record, record[..20], record]))
+    expect run_command("read scans out").exit_code == 1
+    expect table_lines("out/answers.csv").size == 6
+    expect table_lines("out/review.csv") == ["2,,,damaged_record,,,,"]
+  })
+}
+
+test "a raw value that differs is queued and exits with 1" with scenarios {
+  with_tool(() => {
+    write_scans([abc()])
+    var misread = abc()
+    misread.rows[0].bubbles[1] += 1
+    Legacy.read.answer_next(Legacy.read(Legacy.pack(misread)))
+
+    expect run_command("read scans out").exit_code == 1
+    expect table_lines("out/review.csv").count(line => line.contains("raw_values_differ")) == 3
+  })
+}
+
+test "an answer key that's scanned with the batch changes nothing on a candidate's sheet"
+    with scenarios {
+  with_tool(() => {
+    candidate = samples.upright([[24, 2, 14], [2, 25, 3], [24, 2, 25], [2, 12, 3]])
+    keys = [
+      samples.upright([[63, 0, 0], [0, 63, 0], [63, 0, 0], [0, 63, 0]]),
+      samples.upright([[9, 9, 30], [30, 9, 9], [9, 9, 30], [9, 9, 30]]),
+    ]
+
+    write_scans([candidate])
+    expect run_command("read scans alone").exit_code == 0
+    write_scans([keys[each(0, 1)], candidate])
+    expect run_command("read scans both").exit_code == 0
+
+    // Only the record's number differs.
+    expect table_lines("both/answers.csv")[4..]
+      == table_lines("alone/answers.csv").map(line => "2{line[1..]}")
+  })
+}
+
+test "results that exist are left alone" with scenarios {
+  with_tool(() => {
+    write_scans([abc()])
+    write_file("out/review.csv", "half done")
+    expect run_command("read scans out") == refusal("\"out\": it already exists")
+    expect read_file("out/review.csv") == "half done"
+    expect run_command("read absent new") == refusal("\"absent\": no such file or folder")
+  })
+}
+
+test "whatever fails, the results are whole or absent" with scenarios {
+  with_tool(() => {
+    write_scans([abc(), samples.without_row(abc(), 1)])
+    check_all_or_nothing("read scans out")
   })
 }

@@ -9,3 +9,12 @@ sheet 1001 questions 2 choices 3 length 340
 END
 "$PROGRAM" pack listing > scans
 test "$(od -An -v -tx1 scans | tr -d ' \n')" = 4f4d5231000003e9020301540203201fc203c68005d8c97d9a
+
+"$PROGRAM" read scans results > totals
+grep -qx 'sheets read: 1' totals
+grep -qx '1,1001,2,unknown_pencil,A,A,40 0 5,' results/review.csv
+
+code=0
+"$PROGRAM" read listing damaged > totals || code=$?
+test "$code" = 1
+grep -qx '1,,,damaged_record,,,,' damaged/review.csv
