@@ -1,0 +1,88 @@
+#!/usr/bin/env python3
+"""Runs the built program, $PROGRAM, on a simulated sitting whose true answers are known.
+
+The records are packed here, from legacy/omr.h's description, so neither reader checks itself.
+An argument sets the number of sheets.
+"""
+import csv, os, random, struct, subprocess, sys, zlib
+
+rng = random.Random(1)
+
+
+def pack(serial, questions, choices, length, rows):
+    bits = "".join(f"{at:014b}" + "".join(f"{d:06b}" for d in bubbles) for at, bubbles in rows)
+    bits += "0" * (-len(bits) % 8)
+    body = b"OMR1" + struct.pack(">IBBHB", serial, questions, choices, length, len(rows))
+    body += int(bits, 2).to_bytes(len(bits) // 8, "big")
+    return body + struct.pack(">I", zlib.crc32(body))
+
+
+def fill_in(choices, paper, pencil):
+    """Returns a candidate's answer to one question, and the bubbles that show it."""
+    bubbles = [paper + rng.randint(0, 3) for _ in range(choices)]
+    chosen, other = rng.sample(range(choices), 2)
+    luck = rng.random()
+    if luck < 0.05:
+        return "blank", bubbles
+    bubbles[chosen] = paper + round(pencil * rng.uniform(0.8, 1.1))
+    if luck < 0.06:
+        bubbles[other] = paper + pencil
+        return "multiple", bubbles
+    if luck < 0.16:
+        bubbles[other] = paper + round(pencil * rng.uniform(0.1, 0.5))  # an erasure
+    return "ABCDEFGH"[chosen], bubbles
+
+
+def old_answer(rows, question):
+    bubbles = rows[question][1] if question < len(rows) else []
+    marks = [letter for letter, darkness in zip("ABCDEFGH", bubbles) if darkness >= 28]
+    return "blank" if not marks else marks[0] if len(marks) == 1 else "multiple"
+
+
+def sit(serial):
+    """Returns a sheet's record, and each question's true answer, bubbles and old reading."""
+    questions, choices = rng.choice([(40, 2), (60, 4), (100, 5), (200, 8)])
+    paper, pencil = rng.randint(0, 8), rng.randint(20, 50)
+    filled = [fill_in(choices, paper, pencil) for _ in range(questions)]
+    lost = rng.sample(range(questions), 3) if rng.random() < 0.05 else []
+
+    length = 260 + 40 * questions
+    rows = [(200 + 40 * q + rng.randint(-4, 4), filled[q][1]) for q in range(questions) if q not in lost]
+    if rng.random() < 0.05:
+        rows = [(length - at, bubbles[::-1]) for at, bubbles in reversed(rows)]
+
+    truth = [
+        ("", "", old_answer(rows, q)) if q in lost
+        else (answer, " ".join(map(str, bubbles)), old_answer(rows, q))
+        for q, (answer, bubbles) in enumerate(filled)
+    ]
+    return pack(serial, questions, choices, length + rng.randint(-4, 4), rows), truth
+
+
+sheets = [sit(serial) for serial in range(int(sys.argv[1]) if len(sys.argv) > 1 else 2000)]
+with open("scans", "wb") as scans:
+    scans.writelines(record for record, _ in sheets)
+subprocess.run([os.environ["PROGRAM"], "read", "scans", "results"], check=True)
+
+answers = csv.DictReader(open("results/answers.csv"))
+queue = csv.DictReader(open("results/review.csv"))
+agreed = doubted = 0
+for serial, (_, truth) in enumerate(sheets):
+    for question, (answer, darkness, old) in enumerate(truth, 1):
+        line = next(answers)
+        place = (str(serial), str(question))
+        assert (line["sheet"], line["question"]) == place, line
+        assert (line["darkness"], line["old_reader"]) == (darkness, old), line
+        if line["answer"] == "review":
+            item = next(queue)
+            assert (item["sheet"], item["question"]) == place, item
+        else:
+            assert line["answer"] == answer == old, line
+        if answer == old != "multiple":
+            agreed += 1
+            doubted += line["answer"] == "review"
+
+assert next(answers, None) is None and next(queue, None) is None
+
+# About 3% of the simulated rows have an erasure that's dark enough to doubt.
+assert doubted < 0.04 * agreed, (doubted, agreed)
