@@ -21,7 +21,7 @@ fn read_scans(scans: Path, folder: Path) -> u8 {
   Console.print("answers accepted: {totals.accepted}")
   Console.print("answers to review: {totals.to_review}, of which changed: {totals.changed}")
   Console.print("sheets whose raw values differ: {totals.raw_mismatches}")
-  Console.print("damaged records: {totals.damaged}")
+  Console.print("runs of damaged bytes: {totals.damaged}")
 
   if totals.raw_mismatches > 0 or totals.damaged > 0 { 1 } else { 0 }
 }

@@ -38,7 +38,7 @@ test "read writes the three tables, and prints totals" with scenarios {
       answers accepted: 1
       answers to review: 2, of which changed: 2
       sheets whose raw values differ: 0
-      damaged records: 0
+      runs of damaged bytes: 0
 
       """
     expect run_command("read scans out") == CommandResult { stdout }
@@ -61,8 +61,9 @@ test "an empty file is a batch with no sheets" with scenarios {
 test "damage is queued and exits with 1, and the sheets around it are read" with scenarios {
   with_tool(() => {
     record = Legacy.pack(abc())
-    write_file("scans", concat([record, record[..20], record]))
-    expect run_command("read scans out").exit_code == 1
+    write_file("scans", concat([record, record[..20], record[1..], record]))
+    outcome = run_command("read scans out")
+    expect outcome.exit_code == 1 and outcome.stdout.contains("runs of damaged bytes: 1")
     expect table_lines("out/answers.csv").size == 6
     expect table_lines("out/review.csv") == ["2,,,damaged_record,,,,"]
   })

@@ -23,7 +23,7 @@ pub data Totals {
   to_review: Size = 0,
   changed: Size = 0,
   raw_mismatches: Size = 0,
-  damaged: Size = 0,
+  damaged: Size = 0,  // runs of damage, each of which may have swallowed several records
 }
 
 // No cell holds text from the input, so none can be taken for a spreadsheet's formula.
