@@ -1,5 +1,7 @@
 // These tests run the real main on a simulated machine, with the real C code.
-import server/scenarios { CommandResult, check_all_or_nothing, read_file, run_command, write_file }
+import server/scenarios {
+  CommandResult, check_all_or_nothing, check_concurrent, read_file, run_command, write_file,
+}
 import ./samples
 import ./scan { Scan }
 
@@ -115,5 +117,13 @@ test "whatever fails, the results are whole or absent" with scenarios {
   with_tool(() => {
     write_scans([abc(), samples.without_row(abc(), 1)])
     check_all_or_nothing("read scans out")
+  })
+}
+
+test "two runs into one folder never mix their results" with scenarios {
+  with_tool(() => {
+    write_scans([abc()])
+    write_file("others", Legacy.pack(samples.reversed(abc())))
+    check_concurrent("read scans out", "read others out", busy: ["busy"])
   })
 }
