@@ -13,7 +13,10 @@ pub data Sheet { feed: Feed, pencil: Pencil, responses: List<Response?> }
 pub type Reading = judged(Sheet) | refused(Fault)
 
 pub fn read_sheet(scan: Scan) -> Reading uses nothing {
-  claim if result is :judged(sheet) { sheet.responses.size == scan.questions }
+  claim match result {
+    :judged(sheet) => timing.fits(scan, sheet.feed) and sheet.responses.size == scan.questions
+    :refused(_) => not timing.fits(scan, :upright) and not timing.fits(scan, :reversed)
+  }
 
   // A question is answered from the row beside it and no other, and is missing only if there's
   // none.
@@ -34,8 +37,11 @@ pub fn read_sheet(scan: Scan) -> Reading uses nothing {
 
   claim if result is :judged(sheet) {
     every found in sheet.responses {
-      if found is some(response) and response.judgment.doubt is none {
-        marks.is_plain(response.judgment.answer, response.bubbles, sheet.pencil.paper)
+      if found is some(response) {
+        response.judgment == sheet.pencil.judge(response.bubbles)
+          and if response.judgment.doubt is none {
+            marks.is_plain(response.judgment.answer, response.bubbles, sheet.pencil.paper)
+          }
       }
     }
   }
