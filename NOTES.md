@@ -20,3 +20,21 @@
 4. A missing row never shifts later answers onto other questions.
 5. A doubtful answer goes to a person. An erasure is never taken over a darker mark.
 6. No sheet or question is dropped silently: each is answered, or is in the review queue.
+
+## Other rules
+
+- A sheet's paper is the lower quartile of its bubbles. Its pencil's strength is how far above that
+  the upper quartile of its rows' darkest bubbles is, leaving out rows with nothing visible.
+- A bubble is visible from 6 above the paper. It's then an erasure below 40% of the pencil's
+  strength, a mark from 65%, and unclear in between.
+- With a strength under 15, or fewer than three rows with anything visible, every question goes to
+  review. So does a wholly blank sheet, which may have been filled in with ink that doesn't scan.
+- A sheet whose length is off by over 0.8 mm, or that has one timing mark out of place or doubled,
+  goes to review whole, since it may have slipped by a row.
+- A reversed sheet, or one with missing rows, keeps the answers on which both readers agree.
+- Questions and records are numbered from 1. A run of damaged bytes takes one record number, however
+  many sheets it held, and reading goes on at the next undamaged record.
+- A file has no count of its records, so one that's cut exactly between two looks complete.
+- A serial number that appears twice is read twice, and only the record number tells them apart.
+- `read` refuses a folder that exists, so that it never replaces a queue that someone is working on.
+- `pack` prints nothing unless the whole listing is valid. src/listing.stet gives its format.
