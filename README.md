@@ -52,7 +52,7 @@ The demo's review.csv:
 - An answer is accepted only if it's the old reader's too, and the two readers have the same raw
   values for that sheet.
 - A question is read only from the row whose timing mark is within 0.8 mm of its own, upright or
-  reversed. Losing a row leaves every other row on its question, and the sheet the same way up.
+  reversed. If a sheet that fits the form loses a row, every other row stays on its question.
 - A sheet is refused only if its length or its timing marks don't fit the form.
 - An accepted choice is over one and a half times as dark, above the measured paper, as any other
   bubble in its row. An accepted blank has no bubble 6 or more above that paper.
