@@ -1,4 +1,6 @@
 // Tells marks from erasures, by how dark they are beside the same sheet's paper and pencil.
+part proofs/marks
+
 import ./scan { Answer, Darkness, Row }
 
 // A bubble that's less than this much darker than the paper is empty.
@@ -20,12 +22,47 @@ pub data Pencil {
   marked_rows: Size,
 }
 
+// Whether `value` would be at index `at`, if the values were put in order.
+spec fn has_rank(values: [Darkness], value: Int, at: Int) -> Bool {
+  values.count(other => other < value) <= at < values.count(other => other <= value)
+}
+
+spec fn reaches(row: Row, level: Int) -> Bool { row.bubbles.any(darkness => darkness >= level) }
+
+// Whether the paper is the lower quartile of these rows' bubbles, and a usual mark is the upper
+// quartile of their darkest bubbles, leaving out the rows with nothing visible. It only counts, so
+// the order of the rows and of their bubbles can't matter.
+pub spec fn is_pencil_of(pencil: Pencil, rows: [Row]) -> Bool {
+  all = rows.flat_map(row => row.bubbles)
+  marked = rows.count(row => reaches(row, pencil.paper + 6))
+  usual = pencil.paper + pencil.strength
+  lighter = marked - rows.count(row => reaches(row, usual))
+  no_darker = marked - rows.count(row => reaches(row, usual + 1))
+
+  has_rank(all, pencil.paper, (all.size - 1) / 4)
+    and pencil.marked_rows == marked
+    and if marked == 0 {
+      pencil.strength == 0
+    } else {
+      pencil.strength >= 6 and lighter <= (marked - 1) * 3 / 4 < no_darker
+    }
+}
+
 pub fn Pencil.measure(rows: [Row]) -> Pencil {
   require not rows.is_empty() and every row in rows { not row.bubbles.is_empty() }
+
+  claim is_pencil_of(result, rows)
+
+  // One blot can't make the other marks look like erasures: a second row has to be as dark.
+  claim if result.marked_rows >= 2 {
+    rows.count(row => reaches(row, result.paper + result.strength)) >= 2
+  }
 
   // Even with two choices, half of the bubbles are usually empty, so the lower quartile is paper.
   all = rows.flat_map(row => row.bubbles).sorted()
   paper = all[(all.size - 1) / 4]
+  proof sorted_has_rank(all, (all.size - 1) / 4)
+  prove has_rank(rows.flat_map(row => row.bubbles), paper, (all.size - 1) / 4)
 
   // The upper quartile is a real mark even if most rows hold only an erasure, and a few blots don't
   // move it.
@@ -34,6 +71,16 @@ pub fn Pencil.measure(rows: [Row]) -> Pencil {
     .filter(darkest => darkest >= paper + min_visible)
     .sorted()
   strength = if marks.is_empty() { 0 } else { marks[(marks.size - 1) * 3 / 4] - paper }
+
+  proof marks_count_rows(rows, paper + 6, paper + 6)
+  prove marks.size == rows.count(row => reaches(row, paper + 6))
+  proof marks_count_rows(rows, paper + 6, paper + strength)
+  proof marks_count_rows(rows, paper + 6, paper + strength + 1)
+  prove if marks.size > 0 {
+    strength >= 6 and has_rank(marks, paper + strength, (marks.size - 1) * 3 / 4)
+  } by {
+    sorted_has_rank(marks, (marks.size - 1) * 3 / 4)
+  }
 
   Pencil { paper, strength, marked_rows: marks.size }
 }

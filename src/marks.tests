@@ -35,6 +35,11 @@ test "a blot doesn't set the pencil's strength, and nor do rows that were only e
     == Pencil { paper: 2, strength: 48, marked_rows: 5 }
 }
 
+test "the paper and the pencil are quartiles, whatever order the rows come in" {
+  rows: List<List<Darkness>> = [[50, 1], [4, 30], [60, 3], [0, 20], [40, 2]]
+  expect pencil_of(each(rows, rows.reversed())) == Pencil { paper: 2, strength: 48, marked_rows: 5 }
+}
+
 test "with a faint pencil or too few marks, even a blank row is doubtful" {
   expect pencil_of([[17, 2], [2, 17], [17, 2]]).judge([2, 2]) == sure(:blank)
 

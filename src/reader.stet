@@ -35,6 +35,8 @@ pub fn read_sheet(scan: Scan) -> Reading uses nothing {
     }
   }
 
+  // Every row is judged by the paper and the pencil that were measured from this sheet's own rows.
+  claim if result is :judged(sheet) { marks.is_pencil_of(sheet.pencil, scan.rows) }
   claim if result is :judged(sheet) {
     every found in sheet.responses {
       if found is some(response) {
