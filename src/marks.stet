@@ -91,7 +91,21 @@ fn Pencil.is_reliable(self) -> Bool {
 
 pub type Shade = empty | erasure | unclear | mark
 
+// The limits that NOTES.md gives. They're written out again, so that a slip in a constant above
+// fails a proof.
+pub spec fn has_shade(darkness: Int, shade: Shade, pencil: Pencil) -> Bool {
+  ink = darkness - pencil.paper
+  match shade {
+    :empty => ink < 6
+    :erasure => ink >= 6 and 100 * ink < 40 * pencil.strength
+    :unclear => ink >= 6 and 40 * pencil.strength <= 100 * ink < 65 * pencil.strength
+    :mark => ink >= 6 and 65 * pencil.strength <= 100 * ink
+  }
+}
+
 pub fn Pencil.shade(self, darkness: Darkness) -> Shade {
+  claim every shade: Shade { (result == shade) == has_shade(darkness, shade, self) }
+
   ink = Int(darkness) - @paper
   if ink < min_visible { return :empty }
   if 100 * ink >= mark_percent * Int(@strength) { return :mark }
@@ -117,10 +131,39 @@ pub spec fn is_plain(answer: Answer, bubbles: [Darkness], paper: Int) -> Bool {
   }
 }
 
+// Whether the answer is what's marked, and the doubt is the first that applies.
+pub spec fn is_judgment_of(judgment: Judgment, bubbles: [Darkness], pencil: Pencil) -> Bool {
+  is_known = pencil.strength >= 15 and pencil.marked_rows >= 3
+  marked = bubbles.count(darkness => has_shade(darkness, :mark, pencil))
+  is_unclear = bubbles.any(darkness => has_shade(darkness, :unclear, pencil))
+  is_erased = bubbles.any(darkness => has_shade(darkness, :erasure, pencil))
+
+  is_right_answer = match judgment.answer {
+    :blank => marked == 0
+    :single(choice) =>
+      marked == 1 and choice < bubbles.size and has_shade(bubbles[choice], :mark, pencil)
+    :multiple => marked > 1
+  }
+
+  is_right_answer and match judgment.doubt {
+    some(:unknown_pencil) => not is_known
+    some(:multiple_marks) => is_known and marked > 1
+    some(:unclear_mark) => is_known and marked <= 1 and is_unclear
+    some(:lone_erasure) => is_known and marked == 0 and not is_unclear and is_erased
+    none => is_known and not is_unclear and (marked == 1 or (marked == 0 and not is_erased))
+  }
+}
+
 pub fn Pencil.judge(self, bubbles: [Darkness]) -> Judgment {
   require bubbles.size <= 8
 
+  claim is_judgment_of(result, bubbles, self)
   claim if result.doubt is none { is_plain(result.answer, bubbles, @paper) }
+
+  // **An erasure is never taken over a darker mark,** even in an answer that's only proposed.
+  claim if result.answer is :single(choice) {
+    every other, darkness in bubbles { other == choice or darkness < bubbles[choice] }
+  }
 
   // One mark, with nothing but erasures beside it, doesn't trouble a person.
   claim if @strength >= 15 and @marked_rows >= 3 {

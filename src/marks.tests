@@ -23,6 +23,12 @@ test "each kind of row is judged" {
   expect firm.judge([3, 3, 12, 4]) == Judgment { answer: :blank, doubt: :lone_erasure }
 }
 
+test "a row with several doubts gets the gravest" {
+  expect Pencil { ..firm, marked_rows: 2 }.judge([44, 44, 22, 12]).doubt == :unknown_pencil
+  expect firm.judge([44, 44, 22, 12]).doubt == :multiple_marks
+  expect firm.judge([3, 3, 22, 12]).doubt == :unclear_mark
+}
+
 test "the same darkness is a mark in a light pencil, and an erasure in a heavy one" {
   light = pencil_of([[22, 2, 2], [2, 23, 2], [2, 2, 21]])
   heavy = pencil_of([[60, 2, 2], [2, 61, 2], [2, 22, 59]])

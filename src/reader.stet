@@ -41,6 +41,7 @@ pub fn read_sheet(scan: Scan) -> Reading uses nothing {
     every found in sheet.responses {
       if found is some(response) {
         response.judgment == sheet.pencil.judge(response.bubbles)
+          and marks.is_judgment_of(response.judgment, response.bubbles, sheet.pencil)
           and if response.judgment.doubt is none {
             marks.is_plain(response.judgment.answer, response.bubbles, sheet.pencil.paper)
           }
