@@ -18,6 +18,8 @@ pub fn read_sheet(scan: Scan) -> Reading uses nothing {
     :refused(_) => not timing.fits(scan, :upright) and not timing.fits(scan, :reversed)
   }
 
+  claim if result is :refused(fault) { timing.has_fault(scan, fault) }
+
   // A question is answered from the row beside it and no other, and is missing only if there's
   // none.
   claim if result is :judged(sheet) {
@@ -64,6 +66,11 @@ pub fn read_sheet(scan: Scan) -> Reading uses nothing {
 
 // Returns none if the question's row is missing, or the whole sheet was refused.
 pub fn Reading.response(self, question: Size) -> read Response? {
+  claim match self {
+    :judged(sheet) => result == sheet.responses[question]
+    :refused(_) => result is none
+  }
+
   :judged(sheet) = self else return none
   sheet.responses[question]
 }

@@ -15,6 +15,9 @@ pub type Verdict {
 }
   // **Every changed answer goes to review,** and so does every question with no answer.
   claim if @reasons.is_empty() { @new_answer is not none and @new_answer == @old_answer }
+  // It's called changed exactly when both readers have an answer, and they differ.
+  claim @reasons.has(:changed)
+    == (@new_answer is some(ours) and @old_answer is some(theirs) and ours != theirs)
 
 // Returns the answer that stands, or none if the question goes to review.
 pub fn Verdict.accepted(self) -> Answer? {
@@ -26,11 +29,41 @@ pub fn Verdict.accepted(self) -> Answer? {
 // There's a verdict for each question.
 pub data Comparison { reading: Reading, raw_values_match: Bool, verdicts: List<Verdict> }
 
+// Whether the reason is true of this question. `old_answer` is none if the raw values differ.
+spec fn applies(reason: Reason, reading: Reading, question: Size, old_answer: Answer?) -> Bool {
+  judgment = reading.response(question)?.judgment
+  match reason {
+    :raw_values_differ => old_answer is none
+    :refused(fault) => reading is :refused(found) and found == fault
+    :missing_row => reading is :judged(_) and judgment is none
+    :doubtful(doubt) => judgment is some(ours) and ours.doubt == doubt
+    :changed => judgment is some(ours) and old_answer is some(theirs) and ours.answer != theirs
+  }
+}
+
 // `previous` is none if the old reader refused the record.
 pub fn compare(scan: Scan, previous: OldReading?) -> Comparison uses nothing {
   claim result.verdicts.size == scan.questions
   claim result.reading == reader.read_sheet(scan)
   claim result.raw_values_match == (previous is some(theirs) and theirs.scan == scan)
+
+  // A verdict shows each reader's own answer to that question.
+  claim every question, verdict in result.verdicts {
+    verdict.new_answer == result.reading.response(question)?.judgment.answer
+      and if previous is some(theirs) and theirs.scan == scan {
+        verdict.old_answer == theirs.answers[question]
+      } else {
+        verdict.old_answer is none
+      }
+  }
+
+  // It gives every reason that's true, once, and no other.
+  claim every question, verdict in result.verdicts {
+    every reason: Reason {
+      verdict.reasons.count_of(reason)
+        == Int(applies(reason, result.reading, question, verdict.old_answer))
+    }
+  }
 
   // An answer stands exactly when the readers agree on it and on every raw value, and the new one
   // has no doubt.

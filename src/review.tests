@@ -41,6 +41,13 @@ test "a doubt goes to review even if the readers agree" {
   expect reasons(scan) == [[:doubtful(:unclear_mark)], [:doubtful(:multiple_marks)], [], []]
 }
 
+test "a doubt doesn't hide a change, or that the raw values differ" {
+  var scan = marked(62)
+  scan.rows[0].bubbles[1] = 30
+  expect reasons(scan)[0] == [:doubtful(:unclear_mark), :changed]
+  expect compare(scan, none).verdicts[0].reasons == [:raw_values_differ, :doubtful(:unclear_mark)]
+}
+
 test "what the old reader shifted or read backward goes to review" {
   expect reasons(samples.without_row(marked(45), 1)) == [[], [:missing_row], [:changed], [:changed]]
   expect reasons(samples.reversed(samples.upright([[45, 2, 3], [2, 45, 3], [45, 3, 2]])))

@@ -51,22 +51,37 @@ pub spec fn is_layout_of(layout: Layout, sheet: Scan) -> Bool {
   }
 }
 
+spec fn is_right_length(sheet: Scan) -> Bool {
+  -8 <= Int(sheet.length) - (260 + 40 * sheet.questions) <= 8
+}
+
 // Whether the sheet is the right length, and its timing marks are each beside a different question.
 pub spec fn fits(sheet: Scan, feed: Feed) -> Bool {
-  -8 <= Int(sheet.length) - (260 + 40 * sheet.questions) <= 8
-    and sheet.rows.size > 0
-    and every at, row in sheet.rows {
-      any question in 0..sheet.questions {
-        is_beside(row, question, feed, sheet.questions) and every earlier in 0..at {
-          not is_beside(sheet.rows[earlier], question, feed, sheet.questions)
-        }
+  is_right_length(sheet) and sheet.rows.size > 0 and every at, row in sheet.rows {
+    any question in 0..sheet.questions {
+      is_beside(row, question, feed, sheet.questions) and every earlier in 0..at {
+        not is_beside(sheet.rows[earlier], question, feed, sheet.questions)
       }
     }
+  }
+}
+
+// Whether this is the first thing that's wrong with the sheet.
+pub spec fn has_fault(sheet: Scan, fault: Fault) -> Bool {
+  match fault {
+    :wrong_length => not is_right_length(sheet)
+    :no_timing_marks => is_right_length(sheet) and sheet.rows.size == 0
+    :stray_timing_mark => is_right_length(sheet)
+      and sheet.rows.size > 0
+      and not fits(sheet, :upright)
+      and not fits(sheet, :reversed)
+  }
 }
 
 pub fn place(sheet: Scan) -> Placement {
   claim if result is :placed(layout) { fits(sheet, layout.feed) and is_layout_of(layout, sheet) }
   claim if result is :refused(_) { not fits(sheet, :upright) and not fits(sheet, :reversed) }
+  claim if result is :refused(fault) { has_fault(sheet, fault) }
 
   form_length = top_margin + row_pitch * (sheet.questions - 1) + bottom_margin
   if (Int(sheet.length) - form_length).abs() > tolerance { return :refused(:wrong_length) }
