@@ -13,13 +13,65 @@ const darkness_bits = 6
 // A run of bytes: one record, or with no scan, damage that lasts until the next record.
 pub data Piece { size: Size, scan: Scan? }
 
+// The specs below write out the numbers in legacy/omr.h again, so that a slip in a constant above
+// fails a proof.
+
+// The size of the record that has this header.
+pub spec fn record_size(header: [u8]) -> Int {
+  13 + (header[12] * (14 + 6 * header[9]) + 7) / 8 + 4
+}
+
+// Whether the bytes begin with a whole record, of a known form and with the right checksum.
+pub spec fn starts_with_record(bytes: [u8]) -> Bool {
+  if bytes.size < 13 or bytes.size < record_size(bytes) { return false }
+
+  end = record_size(bytes)
+  bytes[..4] == "OMR1".bytes
+    and 1 <= bytes[8] <= 200
+    and 2 <= bytes[9] <= 8
+    and big_endian(bytes[end - 4..end]) == crc.crc32_of(0, bytes[..end - 4])
+}
+
+// Whether the 14 bits from bit `start` are the row's position, and each 6 after them its next
+// darkness.
+spec fn is_row_at(row: Row, packed: [u8], start: Int) -> Bool {
+  row.position == bits.number_at(packed, start, 14) and every choice, darkness in row.bubbles {
+    darkness == bits.number_at(packed, start + 14 + 6 * choice, 6)
+  }
+}
+
+// Whether each of the scan's values is what its own bits of the record say.
+pub spec fn is_scan_of(scan: Scan, record: [u8]) -> Bool {
+  record.size >= 17
+    and scan.serial == big_endian(record[4..8])
+    and scan.questions == record[8]
+    and scan.choices == record[9]
+    and scan.length == big_endian(record[10..12])
+    and scan.rows.size == record[12]
+    and every at, row in scan.rows {
+      is_row_at(row, record[13..record.size - 4], at * (14 + 6 * scan.choices))
+    }
+}
+
 pub fn first_piece(bytes: [u8]) -> Piece {
   require not bytes.is_empty()
 
-  // A piece is taken for damage only if no record starts anywhere in it.
+  claim never panics
+  claim terminates
   claim 0 < result.size <= bytes.size
+  claim if result.scan is some(scan) {
+    starts_with_record(bytes)
+      and result.size == record_size(bytes)
+      and is_scan_of(scan, bytes[..result.size])
+  }
+
+  // No record starts anywhere in a run of damage, and it lasts until the next one or the end.
   claim if result.scan is none {
-    every at in 0..result.size { unpack(bytes[at..]) is none }
+    every at in 0..result.size { not starts_with_record(bytes[at..]) }
+  }
+
+  claim if result.scan is none {
+    result.size == bytes.size or starts_with_record(bytes[result.size..])
   }
 
   if unpack(bytes) is some(record) { return record }
@@ -32,7 +84,13 @@ pub fn first_piece(bytes: [u8]) -> Piece {
 
 // Returns the record at the start of the bytes, or none if there isn't an undamaged one.
 fn unpack(bytes: [u8]) -> Piece? {
-  claim if result is some(piece) { 0 < piece.size <= bytes.size and piece.scan is not none }
+  claim never panics
+  claim (result is not none) == starts_with_record(bytes)
+  claim if result is some(piece) {
+    piece.size == record_size(bytes)
+      and piece.scan is some(scan)
+      and is_scan_of(scan, bytes[..piece.size])
+  }
 
   if not bytes.starts_with(magic) { return none }
   serial = try bytes.be32(4)
@@ -54,11 +112,32 @@ fn unpack(bytes: [u8]) -> Piece? {
 }
 
 fn unpack_rows(packed: [u8], count: Size, choices: ChoiceCount) -> List<Row> {
+  claim succeeds == (count * (14 + 6 * choices) <= 8 * packed.size)
+  claim if succeeds {
+    result.size == count and every at, row in result {
+      row.bubbles.size == choices and is_row_at(row, packed, at * (14 + 6 * choices))
+    }
+  }
+
   var reader = bits.reader(packed), rows = List<Row>()
-  for _ in 0..count {
+  for done in 0..count {
+    invariant rows.size == done and reader.position == rows.size * (14 + 6 * choices)
+    invariant every at, row in rows {
+      row.bubbles.size == choices and is_row_at(row, packed, at * (14 + 6 * choices))
+    }
+
+    spec start = reader.position
     position = Position(reader.unsigned(position_bits))
     var bubbles = List<Darkness>()
-    for _ in 0..choices { bubbles.push(Darkness(reader.unsigned(darkness_bits))) }
+    for next in 0..choices {
+      invariant bubbles.size == next and reader.position == start + 14 + 6 * next
+      invariant every choice, darkness in bubbles {
+        darkness == bits.number_at(packed, start + 14 + 6 * choice, 6)
+      }
+
+      bubbles.push(Darkness(reader.unsigned(darkness_bits)))
+    }
+
     rows.push(Row { position, bubbles })
   }
 

@@ -52,6 +52,20 @@ test "both readers refuse or read a changed record alike" (
   expect piece.scan == Legacy.read(record[..piece.size])?.scan
 }
 
+// The size and the checksum are right, so only the form's limits can refuse these.
+test "both readers take 1 to 200 questions of 2 to 8 choices, and no other form" {
+  questions = each(0, 1, 200, 201, 255)
+  choices = each(0, 1, 2, 8, 9, 255)
+  var record = copy "OMR1".bytes
+  record.extend([0, 0, 0, 7, u8(questions), u8(choices), 1, 44, 1])
+  record.grow_by((14 + 6 * choices).ceil_div(8), 0xff)
+  record.put_be32(crc.crc32(0, record))
+
+  found = first_piece(record).scan
+  expect (found is not none) == (1 <= questions <= 200 and 2 <= choices <= 8)
+  expect Legacy.read(record)?.scan == found
+}
+
 test "a flipped bit or a cut loses only its own record" {
   sheet = samples.upright([[1, 63, 2], [40, 0, 5]])
   record = Legacy.pack(sheet)
