@@ -1,5 +1,5 @@
 // Writes a batch's results as three CSV tables, which README.md describes.
-import csv
+import ./output { Table }
 import ./reader { Reading }
 import ./review { Comparison, Reason, Verdict }
 import ./scan { Answer, Scan }
@@ -28,24 +28,18 @@ pub data Totals {
 
 // No cell holds text from the input, so none can be taken for a spreadsheet's formula.
 pub type Report {
-  pub answers: csv.Writer,
-  pub queue: csv.Writer,
-  pub sheets: csv.Writer,
+  pub answers: Table,
+  pub queue: Table,
+  pub sheets: Table,
   pub readonly totals: Totals = Totals {},
 }
 
 pub fn Report.new() -> Report {
   Report {
-    answers: new_table(answer_columns),
-    queue: new_table(queue_columns),
-    sheets: new_table(sheet_columns),
+    answers: Table.new(answer_columns),
+    queue: Table.new(queue_columns),
+    sheets: Table.new(sheet_columns),
   }
-}
-
-fn new_table(columns: [Text]) -> csv.Writer {
-  var writer = csv.Writer.for_programs(',', line_ending: :lf)
-  writer.write_row(columns)
-  writer
 }
 
 // Serial numbers can repeat, as when a sheet is scanned again, so records are numbered too.
@@ -53,8 +47,8 @@ fn Report.next_record(self) -> Text { "{@totals.sheets + @totals.damaged + 1}" }
 
 pub fn Report.add_damage(edit self, offset: Size, size: Size) {
   record = @next_record()
-  @queue.write_row([record, "", "", "damaged_record", "", "", "", ""])
-  @sheets.write_row([record, "", "{offset}", "{size}", "damaged_record", "", "", "", "", "", ""])
+  @queue.add([record, "", "", "damaged_record", "", "", "", ""])
+  @sheets.add([record, "", "{offset}", "{size}", "damaged_record", "", "", "", "", "", ""])
   @totals.damaged += 1
 }
 
@@ -62,13 +56,22 @@ pub fn Report.add_sheet(edit self, offset: Size, size: Size, scan: Scan, compari
   record = @next_record()
   serial = "{scan.serial}"
   for question, verdict in comparison.verdicts {
-    place = [record[..], serial[..], "{question + 1}"[..]]
-    evidence = evidence_cells(comparison.reading, question, verdict)
-    if verdict.accepted() is some(answer) {
-      write_question(edit @answers, place, answer_text(answer), evidence)
-    } else {
-      write_question(edit @answers, place, "review", evidence)
-      write_question(edit @queue, place, verdict.reasons.map(reason_name).join(" "), evidence)
+    (darkness, erased) = bubble_cells(comparison.reading, question)
+    var line: [Text; 8] = [
+      record,
+      serial,
+      "{question + 1}",
+      if verdict.accepted() is some(answer) { answer_text(answer) } else { "review" },
+      answer_text(verdict.new_answer),
+      answer_text(verdict.old_answer),
+      darkness,
+      erased,
+    ]
+
+    @answers.add(line)
+    if verdict.accepted() is none {
+      line[3] = verdict.reasons.map(reason_name).join(" ")
+      @queue.add(line)
     }
   }
 
@@ -85,7 +88,7 @@ pub fn Report.add_sheet(edit self, offset: Size, size: Size, scan: Scan, compari
     :refused(fault) => (fault.name, "", "", "")
   }
 
-  @sheets.write_row([
+  @sheets.add([
     record,
     serial,
     "{offset}",
@@ -106,15 +109,8 @@ pub fn Report.add_sheet(edit self, offset: Size, size: Size, scan: Scan, compari
   if not comparison.raw_values_match { @totals.raw_mismatches += 1 }
 }
 
-fn write_question(edit writer: csv.Writer, place: [Str], outcome: Str, evidence: [Text]) {
-  for cell in place { writer.write_cell(cell) }
-  writer.write_cell(outcome)
-  for cell in evidence { writer.write_cell(cell) }
-  writer.end_row()
-}
-
-// The columns from new_reader to erased.
-fn evidence_cells(reading: Reading, question: Size, verdict: Verdict) -> [Text; 4] {
+// The columns `darkness` and `erased`.
+fn bubble_cells(reading: Reading, question: Size) -> (Text, Text) {
   var darkness = "", erased = ""
   if reading is :judged(sheet) and sheet.responses[question] is some(response) {
     for choice, bubble in response.bubbles {
@@ -124,7 +120,7 @@ fn evidence_cells(reading: Reading, question: Size, verdict: Verdict) -> [Text; 
     }
   }
 
-  [answer_text(verdict.new_answer), answer_text(verdict.old_answer), darkness, erased]
+  (darkness, erased)
 }
 
 fn letter(choice: Size) -> Str { "ABCDEFGH"[choice..choice + 1] }
