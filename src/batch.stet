@@ -15,15 +15,15 @@ pub fn save_results(scans: [u8], folder: Path) -> Totals {
     // The answers are by far the largest table, so they're written as they come.
     tree.add_file("answers.csv", fill: add => {
       var offset = 0
-      add(results.answers.take_text())
+      add(results.take_answers())
       while offset < scans.size {
         offset += add_piece(edit results, scans, offset)
-        add(results.answers.take_text())
+        add(results.take_answers())
       }
     })
 
-    tree.add_file("review.csv", fill: add => add(results.queue.take_text()))
-    tree.add_file("sheets.csv", fill: add => add(results.sheets.take_text()))
+    tree.add_file("review.csv", fill: add => add(results.take_queue()))
+    tree.add_file("sheets.csv", fill: add => add(results.take_sheets()))
   })
 
   results.totals

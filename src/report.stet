@@ -1,5 +1,5 @@
 // Writes a batch's results as three CSV tables, which README.md describes.
-import ./output { Table }
+import ./output { Line, Table }
 import ./reader { Reading }
 import ./review { Comparison, Reason, Verdict }
 import ./scan { Answer, Scan }
@@ -26,13 +26,42 @@ pub data Totals {
   damaged: Size = 0,  // runs of damage, each of which may have swallowed several records
 }
 
+spec fn is_in_review(line: [Text]) -> Bool { line.size == 8 and line[3] == "review" }
+
+// Whether there's an answer, and it's both readers'.
+spec fn is_agreed(line: [Text]) -> Bool {
+  line.size == 8 and line[3] != "" and line[3] == line[4] and line[3] == line[5]
+}
+
+// Damage has no question's number.
+spec fn is_for_question(line: [Text]) -> Bool { line.size == 8 and line[2] != "" }
+
+// The cells that a question has both in the answers and in the queue.
+spec fn shared_cells(line: [Text]) -> [Text] {
+  if line.size == 8 { line.without(3) } else { line }
+}
+
+spec fn is_queue_of(queue: [Line], answers: [Line]) -> Bool {
+  queue.filter(line => is_for_question(line)).map(line => shared_cells(line))
+    == answers.filter(line => is_in_review(line)).map(line => shared_cells(line))
+}
+
 // No cell holds text from the input, so none can be taken for a spreadsheet's formula.
 pub type Report {
-  pub answers: Table,
-  pub queue: Table,
-  pub sheets: Table,
+  pub readonly answers: Table,
+  pub readonly queue: Table,
+  pub readonly sheets: Table,
   pub readonly totals: Totals = Totals {},
 }
+  // **No line gives an answer that isn't both readers'.**
+  claim every line in @answers.lines { is_in_review(line) or is_agreed(line) }
+  // **The queue's questions are just those in review,** in the same order.
+  claim is_queue_of(@queue.lines, @answers.lines)
+  // The totals count the lines.
+  claim @answers.lines.size == @totals.accepted + @totals.to_review
+  claim @answers.lines.count(line => is_in_review(line)) == @totals.to_review
+  claim @queue.lines.size == @totals.to_review + @totals.damaged
+  claim @sheets.lines.size == @totals.sheets + @totals.damaged
 
 pub fn Report.new() -> Report {
   Report {
@@ -41,6 +70,11 @@ pub fn Report.new() -> Report {
     sheets: Table.new(sheet_columns),
   }
 }
+
+// Each of these returns the text that its table has gained since the last call.
+pub fn Report.take_answers(edit self) -> Text { @answers.take_text() }
+pub fn Report.take_queue(edit self) -> Text { @queue.take_text() }
+pub fn Report.take_sheets(edit self) -> Text { @sheets.take_text() }
 
 // Serial numbers can repeat, as when a sheet is scanned again, so records are numbered too.
 fn Report.next_record(self) -> Text { "{@totals.sheets + @totals.damaged + 1}" }
@@ -56,18 +90,16 @@ pub fn Report.add_sheet(edit self, offset: Size, size: Size, scan: Scan, compari
   record = @next_record()
   serial = "{scan.serial}"
   for question, verdict in comparison.verdicts {
-    (darkness, erased) = bubble_cells(comparison.reading, question)
-    var line: [Text; 8] = [
-      record,
-      serial,
-      "{question + 1}",
-      if verdict.accepted() is some(answer) { answer_text(answer) } else { "review" },
-      answer_text(verdict.new_answer),
-      answer_text(verdict.old_answer),
-      darkness,
-      erased,
-    ]
+    invariant every line in @answers.lines { is_in_review(line) or is_agreed(line) }
 
+    invariant is_queue_of(@queue.lines, @answers.lines)
+    invariant @answers.lines.size == @totals.accepted + @totals.to_review + question
+    invariant @answers.lines.count(line => is_in_review(line))
+      == @totals.to_review + comparison.verdicts[..question].count(done => done.accepted() is none)
+    invariant @queue.lines.size
+      == @answers.lines.count(line => is_in_review(line)) + @totals.damaged
+
+    var line = answer_line(record, serial, comparison.reading, question, verdict)
     @answers.add(line)
     if verdict.accepted() is none {
       line[3] = verdict.reasons.map(reason_name).join(" ")
@@ -107,6 +139,29 @@ pub fn Report.add_sheet(edit self, offset: Size, size: Size, scan: Scan, compari
   @totals.to_review += to_review
   @totals.changed += changed
   if not comparison.raw_values_match { @totals.raw_mismatches += 1 }
+}
+
+fn answer_line(
+  record: Str,
+  serial: Str,
+  reading: Reading,
+  question: Size,
+  verdict: Verdict,
+) -> [Text; 8] {
+  claim is_for_question(result) and is_in_review(result) == (verdict.accepted() is none)
+  claim is_in_review(result) or is_agreed(result)
+
+  (darkness, erased) = bubble_cells(reading, question)
+  [
+    record,
+    serial,
+    "{question + 1}",
+    if verdict.accepted() is some(answer) { answer_text(answer) } else { "review" },
+    answer_text(verdict.new_answer),
+    answer_text(verdict.old_answer),
+    darkness,
+    erased,
+  ]
 }
 
 // The columns `darkness` and `erased`.

@@ -19,7 +19,7 @@ fn mixed_batch() -> Report {
 
 test "every question has a line, and one that's in review has no answer" {
   var report = mixed_batch()
-  expect report.answers.take_text() == """
+  expect report.take_answers() == """
     record,sheet,question,answer,new_reader,old_reader,darkness,erased
     1,1001,1,A,A,A,45 2 14,C
     1,1001,2,B,B,B,2 45 3,
@@ -34,7 +34,7 @@ test "every question has a line, and one that's in review has no answer" {
 
 test "the queue gives every reason, and has the damaged records" {
   var report = mixed_batch()
-  expect report.queue.take_text() == """
+  expect report.take_queue() == """
     record,sheet,question,reasons,new_reader,old_reader,darkness,erased
     1,1001,4,missing_row,,A,,
     1,1001,5,unclear_mark changed,A,C,45 2 22,
@@ -47,7 +47,7 @@ test "the queue gives every reason, and has the damaged records" {
 
 test "every record has a line, and is counted" {
   var report = mixed_batch()
-  expect report.sheets.take_text() == """
+  expect report.take_sheets() == """
     record,sheet,offset,bytes,state,raw_values,missing_rows,paper,pencil,changed,to_review
     1,1001,0,37,upright,same,1,2,43,2,3
     2,,37,5,damaged_record,,,,,,
