@@ -1,4 +1,6 @@
 // Writes a batch's results as three CSV tables, which README.md describes.
+part report_spec
+
 import ./output { Line, Table }
 import ./reader { Reading }
 import ./review { Comparison, Reason, Verdict }
@@ -24,26 +26,6 @@ pub data Totals {
   changed: Size = 0,
   raw_mismatches: Size = 0,
   damaged: Size = 0,  // runs of damage, each of which may have swallowed several records
-}
-
-spec fn is_in_review(line: [Text]) -> Bool { line.size == 8 and line[3] == "review" }
-
-// Whether there's an answer, and it's both readers'.
-spec fn is_agreed(line: [Text]) -> Bool {
-  line.size == 8 and line[3] != "" and line[3] == line[4] and line[3] == line[5]
-}
-
-// Damage has no question's number.
-spec fn is_for_question(line: [Text]) -> Bool { line.size == 8 and line[2] != "" }
-
-// The cells that a question has both in the answers and in the queue.
-spec fn shared_cells(line: [Text]) -> [Text] {
-  if line.size == 8 { line.without(3) } else { line }
-}
-
-spec fn is_queue_of(queue: [Line], answers: [Line]) -> Bool {
-  queue.filter(line => is_for_question(line)).map(line => shared_cells(line))
-    == answers.filter(line => is_in_review(line)).map(line => shared_cells(line))
 }
 
 // No cell holds text from the input, so none can be taken for a spreadsheet's formula.
@@ -80,6 +62,23 @@ pub fn Report.take_sheets(edit self) -> Text { @sheets.take_text() }
 fn Report.next_record(self) -> Text { "{@totals.sheets + @totals.damaged + 1}" }
 
 pub fn Report.add_damage(edit self, offset: Size, size: Size) {
+  spec number = signed_decimal(old @sheets.lines.size + 1)
+  claim @answers.lines == old @answers.lines
+  claim @queue.lines.last() is some(line)
+    and @queue.lines == old @queue.lines + [line]
+    and line.size == 8
+    and line[0] == number
+    and line[3] == "damaged_record"
+  claim @sheets.lines.last() is some(line)
+    and @sheets.lines == old @sheets.lines + [line]
+    and line.size == 11
+    and line[0] == number
+    and line[2] == "{offset}"
+    and line[3] == "{size}"
+    and line[4] == "damaged_record"
+  claim @totals.damaged == old @totals.damaged + 1
+  claim @totals == Totals { ..old @totals, damaged: @totals.damaged }
+
   record = @next_record()
   @queue.add([record, "", "", "damaged_record", "", "", "", ""])
   @sheets.add([record, "", "{offset}", "{size}", "damaged_record", "", "", "", "", "", ""])
@@ -87,6 +86,44 @@ pub fn Report.add_damage(edit self, offset: Size, size: Size) {
 }
 
 pub fn Report.add_sheet(edit self, offset: Size, size: Size, scan: Scan, comparison: Comparison) {
+  spec number = signed_decimal(old @sheets.lines.size + 1)
+  spec queued = comparison.verdicts.filter(verdict => verdict.reasons.size > 0)
+
+  // **Each question gets one line,** in order, after the lines that were there.
+  claim (old @answers.lines).is_prefix_of(@answers.lines)
+    and @answers.lines.size == old @answers.lines.size + comparison.verdicts.size
+    and every question, verdict in comparison.verdicts {
+      is_answer_line(
+        @answers.lines[old @answers.lines.size + question],
+        number,
+        "{scan.serial}",
+        question,
+        verdict,
+      )
+    }
+
+  // Each that has any reasons gets a line in the queue, which gives them.
+  claim (old @queue.lines).is_prefix_of(@queue.lines)
+    and @queue.lines.size == old @queue.lines.size + queued.size
+    and every at, verdict in queued {
+      gives_reasons(@queue.lines[old @queue.lines.size + at], verdict)
+    }
+
+  claim @sheets.lines.last() is some(line)
+    and @sheets.lines == old @sheets.lines + [line]
+    and line.size == 11
+    and line[0] == number
+    and line[1] == "{scan.serial}"
+    and line[2] == "{offset}"
+    and line[3] == "{size}"
+    and line[9] == signed_decimal(@totals.changed - old @totals.changed)
+    and line[10] == signed_decimal(queued.size)
+
+  claim @totals.sheets == old @totals.sheets + 1 and @totals.damaged == old @totals.damaged
+  claim @totals.changed
+    == old @totals.changed + comparison.verdicts.count(verdict => verdict.reasons.has(:changed))
+  claim @totals.raw_mismatches == old @totals.raw_mismatches + Int(not comparison.raw_values_match)
+
   record = @next_record()
   serial = "{scan.serial}"
   for question, verdict in comparison.verdicts {
@@ -98,6 +135,24 @@ pub fn Report.add_sheet(edit self, offset: Size, size: Size, scan: Scan, compari
       == @totals.to_review + comparison.verdicts[..question].count(done => done.accepted() is none)
     invariant @queue.lines.size
       == @answers.lines.count(line => is_in_review(line)) + @totals.damaged
+    invariant (old @answers.lines).is_prefix_of(@answers.lines)
+    invariant every at in 0..question {
+      is_answer_line(
+        @answers.lines[old @answers.lines.size + at],
+        record,
+        serial,
+        at,
+        comparison.verdicts[at],
+      )
+    }
+
+    spec sent = comparison.verdicts[..question].filter(done => done.reasons.size > 0)
+
+    invariant (old @queue.lines).is_prefix_of(@queue.lines)
+      and @queue.lines.size == old @queue.lines.size + sent.size
+    invariant every at, done in sent {
+      gives_reasons(@queue.lines[old @queue.lines.size + at], done)
+    }
 
     var line = answer_line(record, serial, comparison.reading, question, verdict)
     @answers.add(line)
@@ -148,6 +203,7 @@ fn answer_line(
   question: Size,
   verdict: Verdict,
 ) -> [Text; 8] {
+  claim is_answer_line(result, record, serial, question, verdict)
   claim is_for_question(result) and is_in_review(result) == (verdict.accepted() is none)
   claim is_in_review(result) or is_agreed(result)
 
@@ -190,6 +246,8 @@ fn answer_text(answer: Answer?) -> Str {
 }
 
 fn reason_name(reason: Reason) -> Text {
+  claim result == reason_word(reason)
+
   match reason {
     :raw_values_differ => "raw_values_differ"
     :refused(fault) => fault.name

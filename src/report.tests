@@ -57,3 +57,18 @@ test "every record has a line, and is counted" {
   expect report.totals
     == Totals { sheets: 2, accepted: 3, to_review: 4, changed: 2, raw_mismatches: 1, damaged: 1 }
 }
+
+test "the last of eight choices, several erasures and a double mark are spelled out" {
+  var report = Report.new()
+  report.add_compared(0, samples.upright([
+    [12, 2, 2, 2, 2, 2, 13, 45],
+    [2, 2, 2, 2, 45, 45, 2, 2],
+    [2, 2, 2, 2, 2, 2, 2, 12],
+  ]))
+
+  expect report.take_answers().lines()[1..] == [
+    "1,1001,1,H,H,H,12 2 2 2 2 2 13 45,AG",
+    "1,1001,2,review,multiple,multiple,2 2 2 2 45 45 2 2,",
+    "1,1001,3,review,blank,blank,2 2 2 2 2 2 2 12,H",
+  ]
+}

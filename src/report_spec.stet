@@ -1,0 +1,75 @@
+// What the tables' lines have to say, in the terms that report.stet's claims use. None of it calls
+// the code that writes a cell.
+part of report
+
+spec fn is_in_review(line: [Text]) -> Bool { line.size == 8 and line[3] == "review" }
+
+// Whether there's an answer, and it's both readers'.
+spec fn is_agreed(line: [Text]) -> Bool {
+  line.size == 8 and line[3] != "" and line[3] == line[4] and line[3] == line[5]
+}
+
+// Damage has no question's number.
+spec fn is_for_question(line: [Text]) -> Bool { line.size == 8 and line[2] != "" }
+
+// The cells that a question has both in the answers and in the queue.
+spec fn shared_cells(line: [Text]) -> [Text] {
+  if line.size == 8 { line.without(3) } else { line }
+}
+
+spec fn is_queue_of(queue: [Line], answers: [Line]) -> Bool {
+  queue.filter(line => is_for_question(line)).map(line => shared_cells(line))
+    == answers.filter(line => is_in_review(line)).map(line => shared_cells(line))
+}
+
+spec fn spells_answer(cell: Str, answer: Answer?) -> Bool {
+  match answer {
+    some(:single(choice)) => cell.size == 1 and cell[0] == 'A' + choice
+    some(:blank) => cell == "blank"
+    some(:multiple) => cell == "multiple"
+    none => cell == ""
+  }
+}
+
+// The words that README.md explains.
+spec fn reason_word(reason: Reason) -> Text {
+  match reason {
+    :changed => "changed"
+    :doubtful(:unclear_mark) => "unclear_mark"
+    :doubtful(:multiple_marks) => "multiple_marks"
+    :doubtful(:lone_erasure) => "lone_erasure"
+    :doubtful(:unknown_pencil) => "unknown_pencil"
+    :missing_row => "missing_row"
+    :refused(:wrong_length) => "wrong_length"
+    :refused(:no_timing_marks) => "no_timing_marks"
+    :refused(:stray_timing_mark) => "stray_timing_mark"
+    :raw_values_differ => "raw_values_differ"
+  }
+}
+
+// Whether this line of the answers gives that verdict on that question, which counts from 0. The
+// cells `darkness` and `erased` are only tested.
+spec fn is_answer_line(
+  line: [Text],
+  record: [u8],
+  serial: [u8],
+  question: Int,
+  verdict: Verdict,
+) -> Bool {
+  line.size == 8
+    and line[0] == record
+    and line[1] == serial
+    and line[2] == signed_decimal(question + 1)
+    and (if verdict.reasons.size == 0 {
+      spells_answer(line[3], verdict.new_answer)
+    } else {
+      line[3] == "review"
+    })
+    and spells_answer(line[4], verdict.new_answer)
+    and spells_answer(line[5], verdict.old_answer)
+}
+
+// Whether this line of the queue gives the verdict's reasons.
+spec fn gives_reasons(line: [Text], verdict: Verdict) -> Bool {
+  line.size == 8 and line[3] == verdict.reasons.map(reason => reason_word(reason)).join(" ")
+}
