@@ -2,26 +2,37 @@
 import file_trees
 import system
 import ./legacy { Legacy }
-import ./records
+import ./records { records_in }
 import ./report { Report, Totals }
 import ./review
+
+// A record's ninth byte is its number of questions.
+spec fn questions_in(bytes: [u8]) -> Int {
+  records_in(bytes).sum(record => Int(record.get(8) else 0))
+}
+
+pub spec fn damaged_bytes_in(bytes: [u8]) -> Int {
+  bytes.size - records_in(bytes).sum(record => record.size)
+}
+
+// Whether the totals count all that's in the file before `rest`.
+pub spec fn accounts_for(totals: Totals, scans: [u8], rest: [u8]) -> Bool {
+  totals.sheets == records_in(scans).size - records_in(rest).size
+    and totals.accepted + totals.to_review == questions_in(scans) - questions_in(rest)
+    and totals.damaged <= damaged_bytes_in(scans) - damaged_bytes_in(rest)
+    and (totals.damaged == 0) == (damaged_bytes_in(scans) == damaged_bytes_in(rest))
+}
 
 // The folder appears whole or not at all. One that exists is refused, since somebody may be working
 // through its queue.
 pub fn save_results(scans: [u8], folder: Path) -> Totals {
+  // **No record, question or damage is left out.**
+  claim if succeeds { accounts_for(result, scans, []) }
+
   var results = Report.new()
   options = system.TreeOptions { max_total_bytes: Size.largest(), mode: 0o666 }
   file_trees.save_tree_with(folder, options, (edit tree) => {
-    // The answers are by far the largest table, so they're written as they come.
-    tree.add_file("answers.csv", fill: add => {
-      var offset = 0
-      add(results.take_answers())
-      while offset < scans.size {
-        offset += add_piece(edit results, scans, offset)
-        add(results.take_answers())
-      }
-    })
-
+    tree.add_file("answers.csv", fill: add => results = read_batch(scans, add))
     tree.add_file("review.csv", fill: add => add(results.take_queue()))
     tree.add_file("sheets.csv", fill: add => add(results.take_sheets()))
   })
@@ -29,8 +40,39 @@ pub fn save_results(scans: [u8], folder: Path) -> Totals {
   results.totals
 }
 
+// The answers are by far the largest table, so they're passed on as they come.
+fn read_batch<E>(scans: [u8], add_answers: fn([u8]) fails E) -> Report {
+  claim if succeeds { accounts_for(result.totals, scans, []) }
+
+  var results = Report.new(), offset = 0
+  add_answers(results.take_answers())
+  while offset < scans.size {
+    invariant 0 <= offset <= scans.size and accounts_for(results.totals, scans, scans[offset..])
+
+    offset += add_piece(edit results, scans, offset)
+    add_answers(results.take_answers())
+  }
+
+  results
+}
+
 // Reports the record or the damage that starts at `offset`, and returns its size.
 fn add_piece(edit results: Report, scans: [u8], offset: Size) -> Size {
+  // Both readers were given the bytes of this record, and it's their readings that are reported.
+  claim before Report.add_sheet(_, at, size, scan, comparison) {
+    at == offset
+      and size == records.record_size(scans[offset..])
+      and records.is_scan_of(scan, scans[offset..offset + size])
+      and last Legacy.read(record) returned previous
+      and record == scans[offset..offset + size]
+      and comparison == review.compare(scan, previous)
+  }
+
+  claim 0 < result <= scans.size - offset
+  claim if accounts_for(old results.totals, scans, scans[offset..]) {
+    accounts_for(results.totals, scans, scans[offset + result..])
+  }
+
   piece = records.first_piece(scans[offset..])
   if piece.scan is some(scan) {
     previous = Legacy.read(scans[offset..offset + piece.size])

@@ -16,6 +16,16 @@ Command is cli.Cli
 
 // Doubtful answers are routine, but damage or a raw value that differs is a fault to look into.
 fn read_scans(scans: Path, folder: Path) -> u8 {
+  // It exits with 0 exactly when every byte of the file is in a record, and no raw values differ.
+  claim if succeeds {
+    any io.read(path, _) returned bytes {
+      path == scans and any batch.save_results(given, _) returned saved {
+        given == bytes
+          and result == Int(batch.damaged_bytes_in(bytes) > 0 or saved.raw_mismatches > 0)
+      }
+    }
+  }
+
   totals = batch.save_results(io.read(scans), folder)
   Console.print("sheets read: {totals.sheets}")
   Console.print("answers accepted: {totals.accepted}")

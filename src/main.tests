@@ -71,6 +71,18 @@ test "damage is queued and exits with 1, and the sheets around it are read" with
   })
 }
 
+test "even one stray byte at either end of the file is reported" with scenarios {
+  with_tool(() => {
+    write_file("scans", concat(["O", Legacy.pack(abc()), "\n"]))
+    expect run_command("read scans out").exit_code == 1
+    expect table_lines("out/sheets.csv") == [
+      "1,,0,1,damaged_record,,,,,,",
+      "2,1001,1,29,upright,same,0,2,43,0,0",
+      "3,,30,1,damaged_record,,,,,,",
+    ]
+  })
+}
+
 test "a raw value that differs is queued and exits with 1" with scenarios {
   with_tool(() => {
     write_scans([abc()])
@@ -78,7 +90,8 @@ test "a raw value that differs is queued and exits with 1" with scenarios {
     misread.rows[0].bubbles[1] += 1
     Legacy.read.answer_next(Legacy.read(Legacy.pack(misread)))
 
-    expect run_command("read scans out").exit_code == 1
+    outcome = run_command("read scans out")
+    expect outcome.exit_code == 1 and outcome.stdout.contains("sheets whose raw values differ: 1")
     expect table_lines("out/review.csv").count(line => line.contains("raw_values_differ")) == 3
   })
 }

@@ -53,6 +53,15 @@ pub spec fn is_scan_of(scan: Scan, record: [u8]) -> Bool {
     }
 }
 
+// A file's records, in order. Any byte that's outside them is damage.
+pub spec fn records_in(bytes: [u8]) -> [List<u8>] {
+  decreases bytes.size
+
+  if bytes.size == 0 { return [] }
+  if not starts_with_record(bytes) { return records_in(bytes[1..]) }
+  [bytes[..record_size(bytes)]] + records_in(bytes[record_size(bytes)..])
+}
+
 pub fn first_piece(bytes: [u8]) -> Piece {
   require not bytes.is_empty()
 
@@ -74,11 +83,20 @@ pub fn first_piece(bytes: [u8]) -> Piece {
     result.size == bytes.size or starts_with_record(bytes[result.size..])
   }
 
+  // So going on from the end of the piece loses no record.
+  spec rest = records_in(bytes[result.size..])
+  claim records_in(bytes) == if result.scan is none { rest } else { [bytes[..result.size]] + rest }
+
   if unpack(bytes) is some(record) { return record }
 
   // A damaged header can't be trusted to say where its record ends.
   var size = 1
-  while size < bytes.size and unpack(bytes[size..]) is none { size += 1 }
+  while size < bytes.size and unpack(bytes[size..]) is none {
+    invariant records_in(bytes) == records_in(bytes[size..])
+
+    size += 1
+  }
+
   Piece { size, scan: none }
 }
 
