@@ -43,6 +43,10 @@ spec fn applies(reason: Reason, reading: Reading, question: Size, old_answer: An
 
 // `previous` is none if the old reader refused the record.
 pub fn compare(scan: Scan, previous: OldReading?) -> Comparison uses nothing {
+  // However odd a sheet is, it can't stop the rest of the batch from being read.
+  claim never panics
+  claim terminates
+
   claim result.verdicts.size == scan.questions
   claim result.reading == reader.read_sheet(scan)
   claim result.raw_values_match == (previous is some(theirs) and theirs.scan == scan)
