@@ -2,6 +2,7 @@
 import server/scenarios {
   CommandResult, check_all_or_nothing, check_concurrent, read_file, run_command, write_file,
 }
+import ./model
 import ./samples
 import ./scan { Scan }
 
@@ -49,6 +50,23 @@ test "read writes the three tables, and prints totals" with scenarios {
     expect table_lines("out/review.csv")
       == ["1,1001,1,changed,A,C,45 2 14,C", "1,1001,3,changed,A,C,45 2 3,"]
     expect table_lines("out/sheets.csv") == ["1,1001,0,29,reversed,same,0,2,43,2,2"]
+  })
+}
+
+test "every cell and total is the plain model's" (forms: [model.Form; 5]) with scenarios {
+  with_tool(() => {
+    var file = List<u8>(), expected = model.Results {}
+    for form in forms {
+      record = Legacy.pack(form.scan())
+      expected.add(form, file.size, record.size)
+      file.append(record)
+    }
+
+    write_file("scans", file)
+    expect run_command("read scans out") == CommandResult { stdout: expected.totals() }
+    expect table_lines("out/answers.csv") == expected.answers
+    expect table_lines("out/review.csv") == expected.queue
+    expect table_lines("out/sheets.csv") == expected.sheets
   })
 }
 
