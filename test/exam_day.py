@@ -62,12 +62,14 @@ def sit(serial):
 sheets = [sit(serial) for serial in range(int(sys.argv[1]) if len(sys.argv) > 1 else 2000)]
 with open("scans", "wb") as scans:
     scans.writelines(record for record, _ in sheets)
-subprocess.run([os.environ["PROGRAM"], "read", "scans", "results"], check=True)
+totals = subprocess.check_output([os.environ["PROGRAM"], "read", "scans", "results"], text=True)
 
 answers = csv.DictReader(open("results/answers.csv"))
 queue = csv.DictReader(open("results/review.csv"))
-agreed = doubted = 0
-for serial, (_, truth) in enumerate(sheets):
+summaries = csv.DictReader(open("results/sheets.csv"))
+agreed = doubted = offset = all_queued = all_changed = 0
+for serial, (record, truth) in enumerate(sheets):
+    queued = changed = 0
     for question, (answer, darkness, old) in enumerate(truth, 1):
         line = next(answers)
         place = (str(serial), str(question))
@@ -76,13 +78,30 @@ for serial, (_, truth) in enumerate(sheets):
         if line["answer"] == "review":
             item = next(queue)
             assert (item["sheet"], item["question"]) == place, item
+            assert all(item[column] == line[column] for column in line if column != "answer"), item
+            is_changed = line["new_reader"] not in ("", old)
+            assert item["reasons"] and ("changed" in item["reasons"].split()) == is_changed, item
+            queued += 1
+            changed += is_changed
         else:
             assert line["answer"] == answer == old, line
         if answer == old != "multiple":
             agreed += 1
             doubted += line["answer"] == "review"
 
-assert next(answers, None) is None and next(queue, None) is None
+    summary = next(summaries)
+    counts = [int(summary[column]) for column in ("record", "sheet", "offset", "bytes", "changed", "to_review")]
+    assert counts == [serial + 1, serial, offset, len(record), changed, queued], summary
+    offset += len(record)
+    all_queued += queued
+    all_changed += changed
+
+assert next(answers, None) is None and next(queue, None) is None and next(summaries, None) is None
+assert totals.splitlines()[:3] == [
+    f"sheets read: {len(sheets)}",
+    f"answers accepted: {sum(len(truth) for _, truth in sheets) - all_queued}",
+    f"answers to review: {all_queued}, of which changed: {all_changed}",
+], totals
 
 # About 3% of the simulated rows have an erasure that's dark enough to doubt.
 assert doubted < 0.04 * agreed, (doubted, agreed)
