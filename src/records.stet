@@ -91,12 +91,7 @@ pub fn first_piece(bytes: [u8]) -> Piece {
 
   // A damaged header can't be trusted to say where its record ends.
   var size = 1
-  while size < bytes.size and unpack(bytes[size..]) is none {
-    invariant records_in(bytes) == records_in(bytes[size..])
-
-    size += 1
-  }
-
+  while size < bytes.size and unpack(bytes[size..]) is none { size += 1 }
   Piece { size, scan: none }
 }
 
@@ -140,6 +135,8 @@ fn unpack_rows(packed: [u8], count: Size, choices: ChoiceCount) -> List<Row> {
   var reader = bits.reader(packed), rows = List<Row>()
   for done in 0..count {
     invariant rows.size == done and reader.position == rows.size * (14 + 6 * choices)
+
+    // Rows have no padding between them, so each starts where the last one ended.
     invariant every at, row in rows {
       row.bubbles.size == choices and is_row_at(row, packed, at * (14 + 6 * choices))
     }

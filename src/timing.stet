@@ -91,7 +91,13 @@ pub fn place(sheet: Scan) -> Placement {
   feed: Feed = if is_upright { :upright } else { :reversed }
 
   var questions = List<List<Darkness>?>.filled(sheet.questions, none)
-  for row in sheet.rows {
+  for done, row in sheet.rows {
+    // What's claimed of the whole sheet is true of its rows so far.
+    spec so_far = Scan { ..sheet, rows: sheet.rows[..done] }
+
+    invariant done == 0 or fits(so_far, feed)
+    invariant is_layout_of(Layout { feed, questions }, so_far)
+
     question =
       question_at(row.position, feed, sheet.questions) else return :refused(:stray_timing_mark)
     if questions[question] is not none { return :refused(:stray_timing_mark) }
