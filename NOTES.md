@@ -11,6 +11,9 @@
   so it doesn't, and it has no way to be given an answer key.
 - **How faint is an erasure?** The limits between a mark, a doubtful mark and an erasure haven't been
   tried on real scans. The board should check them against sheets that people have read.
+- **Should a sheet with a few marks far darker than the rest go to a person?** They're taken for
+  blots. So if about three quarters of its visible rows hold only an erasure, those set the pencil,
+  and they're accepted as answers wherever the old reader takes them for marks too.
 
 ## Rules that must always hold
 

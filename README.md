@@ -48,20 +48,44 @@ The demo's review.csv:
 
 ## How sure it is
 
-**Proved,** for any unpacked sheet and whatever the old reader returns:
-- An answer is accepted only if it's the old reader's too, and the two readers have the same raw
-  values for that sheet.
-- A question is read only from the row whose timing mark is within 0.8 mm of its own, upright or
-  reversed. If a sheet that fits the form loses a row, every other row stays on its question.
-- A sheet is refused only if its length or its timing marks don't fit the form.
-- An accepted choice is over one and a half times as dark, above the measured paper, as any other
-  bubble in its row. An accepted blank has no bubble 6 or more above that paper.
+**Proved,** for any input and whatever the old reader returns. `stet prove --list-claims` has the
+exact words.
+- **Records.** Each darkness, position and header field is the number in the bits that legacy/omr.h
+  gives it. Bytes are taken for a record exactly when it's whole, of a known form and has the right
+  checksum, and a run of damage ends at the next such record.
+- **Rows.** A question is read only from the row whose timing mark is within 0.8 mm of its own,
+  upright or reversed. If a sheet that fits the form loses a row, every other row stays on its
+  question. A sheet is refused only if its length or its timing marks don't fit the form.
+- **Paper and pencil.** They're the quartiles that NOTES.md gives, of that sheet's own rows, and
+  every row is judged by them.
+- **Marks.** Each answer and doubt follows from exactly the limits in NOTES.md. A choice, even one
+  that's only proposed, is the darkest bubble in its row. An accepted choice is over one and a half
+  times as dark, above the paper, as any other. An accepted blank has no bubble 6 or more above it.
+- **Review.** An answer is accepted exactly when it isn't in doubt, it's the old reader's too, and
+  the readers have the same raw values for that record. A question gets each reason that's true of
+  it and no other, but just one fault of its sheet, and just the first of the doubts
+  `unknown_pencil`, `multiple_marks`, `unclear_mark` and `lone_erasure`.
+- **Tables.** Each question of each record has one line of answers, in order, with its verdict and
+  both readers' answers. The queue has just the lines in review, with their reasons, and the runs of
+  damage. Each record and run of damage has one line of sheets.
+- **Totals.** The sheets read are the file's records, and the answers accepted and to review add up
+  to their questions. A `read` that saves its results chooses exit code 0 exactly when every byte is
+  in a record and no raw values differ.
+- **Odd input** can't crash or hang the new reader as it unpacks, judges and compares a sheet.
+
+The proofs stop at the text of each table, and at the totals as numbers. They take the claims of
+Stet's libraries as given. They show that the limits are applied, and not that they suit real
+pencils: no real scans have been tried.
 
 **Enforced by the compiler:** the code that reads marks is given one sheet's scan, and can reach no
 file or anything else. The command takes no answer key.
 
 **Checked on every record:** that the raw darkness values match the old reader's.
 
-**Only tested:** the C code, unpacking, measuring the paper and the pencil, the listing, and writing
-the decisions to the three files. The tests compare the two unpackers on generated and damaged
-records, and run a simulated sitting whose true answers are known. No real scans have been tried.
+**Only tested:**
+- The C code, the listing and `pack`.
+- The tables' headers, the cells `darkness` and `erased`, and a sheet's cells from `state` to `pencil`.
+- Saving each table in its own file, making the folder whole or not at all, and printing the totals.
+
+The tests compare the two unpackers on generated and damaged records, compare every cell and total
+with a plain model (src/model.tests), and run a simulated sitting whose true answers are known.
