@@ -64,7 +64,8 @@ exact words.
 - **Review.** An answer is accepted exactly when it isn't in doubt, it's the old reader's too, and
   the readers have the same raw values for that record. A question gets each reason that's true of
   it and no other, but just one fault of its sheet, and just the first of the doubts
-  `unknown_pencil`, `multiple_marks`, `unclear_mark` and `lone_erasure`.
+  `unknown_pencil`, `multiple_marks`, `unclear_mark` and `lone_erasure`. It's `changed` exactly when
+  both readers have an answer and they differ. Where raw values differ, the old one's is left out.
 - **Tables.** Each question of each record has one line of answers, in order, with its verdict and
   both readers' answers. The queue has just the lines in review, with their reasons, and the runs of
   damage. Each record and run of damage has one line of sheets.
