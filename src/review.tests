@@ -10,6 +10,10 @@ fn reasons(scan: Scan) -> List<List<Reason>> {
   compare(scan, old_reading(scan)).verdicts.map(verdict => verdict.reasons)
 }
 
+fn accepted(scan: Scan) -> List<Answer?> {
+  compare(scan, old_reading(scan)).verdicts.map(verdict => verdict.accepted())
+}
+
 // A sheet whose answers are A, B, B and C.
 fn marked(darkness: Darkness) -> Scan {
   samples.upright([[darkness, 2, 3], [2, darkness, 3], [3, darkness, 2], [2, 3, darkness]])
@@ -52,6 +56,12 @@ test "what the old reader shifted or read backward goes to review" {
   expect reasons(samples.without_row(marked(45), 1)) == [[], [:missing_row], [:changed], [:changed]]
   expect reasons(samples.reversed(samples.upright([[45, 2, 3], [2, 45, 3], [45, 3, 2]])))
     == [[:changed], [], [:changed]]
+}
+
+// Its timing marks are those of a good form that lost its last row.
+test "a form that's printed a row too high, and loses its first row, has no answer accepted" {
+  scan = samples.without_row(samples.moved(marked(45), -40), 0)
+  expect accepted(scan) == [none, none, none, none]
 }
 
 test "all of a sheet that can't be placed goes to review" {

@@ -23,6 +23,11 @@ pub fn reversed(sheet: Scan) -> Scan {
   Scan { ..sheet, rows }
 }
 
+// The same sheet, with its form printed this much further from the edge that went in first.
+pub fn moved(sheet: Scan, distance: Int) -> Scan {
+  Scan { ..sheet, rows: sheet.rows.map(row => Row { ..row, position: row.position + distance }) }
+}
+
 pub fn without_row(sheet: Scan, at: Int) -> Scan {
   Scan { ..sheet, rows: sheet.rows[..at] + sheet.rows[at + 1..] }
 }

@@ -9,10 +9,6 @@ fn fed(sheet: Scan, feed: Feed) -> Scan {
   if feed == :upright { sheet } else { samples.reversed(sheet) }
 }
 
-fn moved(sheet: Scan, distance: Int) -> Scan {
-  Scan { ..sheet, rows: sheet.rows.map(row => Row { ..row, position: row.position + distance }) }
-}
-
 type Jitter = Int where -8 <= it <= 8
 
 test "rows keep their questions, whichever are lost and whichever way up" (
@@ -44,7 +40,7 @@ test "a form that's printed out of place is refused" {
   sheet = samples.upright(numbered(each(2, 10, 200)))
   feed = each(Feed.all)
   for distance in -91..=100 {
-    placement = place(fed(moved(sheet, distance), feed))
+    placement = place(fed(samples.moved(sheet, distance), feed))
     if distance.abs() <= 8 {
       expect placement == place(fed(sheet, feed))
     } else {
@@ -56,7 +52,7 @@ test "a form that's printed out of place is refused" {
 // No reader could tell these apart. NOTES.md has the limit.
 test "a form that's printed a whole centimetre too high has a reversed sheet's timing marks" {
   sheet = samples.upright(numbered(10))
-  expect moved(sheet, -100).rows.map(row => row.position)
+  expect samples.moved(sheet, -100).rows.map(row => row.position)
     == samples.reversed(sheet).rows.map(row => row.position)
 }
 
