@@ -3,7 +3,7 @@ import ./legacy { OldReading }
 import ./marks { Doubt }
 import ./reader { Reading }
 import ./scan { Answer, Scan }
-import ./timing { Fault }
+import ./timing { Fault, Feed }
 
 pub type Reason = raw_values_differ | refused(Fault) | missing_row | doubtful(Doubt) | changed
 
@@ -124,4 +124,28 @@ fn decide(reading: Reading, question: Size, old_answer: Answer?) -> Verdict {
   }
 
   Verdict { new_answer: judgment?.answer, old_answer, reasons }
+}
+
+// **No accepted answer is another question's,** whichever rows were lost and wherever the form was
+// printed. `truth` has the question that each of the scan's rows really belongs to.
+pub proof fn no_shifted_answer_is_accepted(
+  scan: Scan,
+  previous: OldReading?,
+  feed: Feed,
+  drop: Int,
+  truth: [Int],
+) {
+  require timing.could_be_from(scan, feed, drop, truth)
+
+  // A form that's a centimetre too high has the very timing marks of a good one, fed the other way.
+  require not -116 <= drop <= -84
+
+  spec comparison = compare(scan, previous)
+  claim every question, verdict in comparison.verdicts {
+    if verdict.accepted() is not none {
+      comparison.reading.response(question) is some(response) and any at, row in scan.rows {
+        truth[at] == question and timing.shows(row, response.bubbles, feed)
+      }
+    }
+  }
 }

@@ -38,6 +38,19 @@ pub spec fn shows(row: Row, bubbles: [Darkness], feed: Feed) -> Bool {
   bubbles == if feed == :upright { row.bubbles } else { row.bubbles.reversed() }
 }
 
+// Whether the scan could be of a form that was fed this way and printed `drop` too low, on which
+// the rows that were seen belong to these questions.
+pub spec fn could_be_from(sheet: Scan, feed: Feed, drop: Int, questions: [Int]) -> Bool {
+  questions.size == sheet.rows.size and every at, row in sheet.rows {
+    from_top = match feed {
+      :upright => row.position
+      :reversed => 260 + 40 * sheet.questions - row.position
+    }
+
+    0 <= questions[at] < sheet.questions and -8 <= from_top - (200 + 40 * questions[at] + drop) <= 8
+  }
+}
+
 // Whether each question has the bubbles of the row beside it, and none if there's no such row.
 pub spec fn is_layout_of(layout: Layout, sheet: Scan) -> Bool {
   layout.questions.size == sheet.questions and every question, found in layout.questions {
