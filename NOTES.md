@@ -4,9 +4,10 @@
 
 - **What do the scanner's records and the printed form look like?** The spec gives neither, so both
   are made up here, and legacy/omr.h describes them.
-- **How far out of place can a form be printed?** One that's out by over 0.8 mm is sent to a person,
-  except in two cases that give the same record as a good form: it's a whole centimetre too high,
-  which looks reversed, or it's out by whole rows and the rows that would show that are also lost.
+- **Can a form be printed a centimetre too high?** Any other that's out by over 0.8 mm is sent to a
+  person, but that one gives the same record as a good form fed the other way. If it's also fed
+  reversed, both readers read it backward and its wrong answers are accepted. Only a change to the
+  form, such as an extra timing mark at its top, would show it.
 - **Should the command score the sheets?** The spec names only answers and a review queue as output,
   so it doesn't, and it has no way to be given an answer key.
 - **How faint is an erasure?** The limits between a mark, a doubtful mark and an erasure haven't been

@@ -42,6 +42,7 @@ The demo's review.csv:
 | `lone_erasure` | There's an erasure and no mark, so it may be a very light answer. |
 | `unknown_pencil` | The sheet's marks are too few or too faint to judge by. |
 | `missing_row` | The scanner saw no timing mark for this question. |
+| `may_be_shifted` | The sheet's first or last row is missing, so nothing shows that its form was printed in place. Check on the paper which row was lost. |
 | `wrong_length`, `no_timing_marks`, `stray_timing_mark` | The sheet doesn't fit its form, so none of it is read. |
 | `raw_values_differ` | The readers unpacked the record differently, so neither is trusted. |
 | `damaged_record` | These bytes aren't a record. Look for the sheets that are absent, and scan them again. |
@@ -56,14 +57,17 @@ exact words.
 - **Rows.** A question is read only from the row whose timing mark is within 0.8 mm of its own,
   upright or reversed. If a sheet that fits the form loses a row, every other row stays on its
   question. A sheet is refused only if its length or its timing marks don't fit the form.
+  Whichever rows are lost, an accepted answer comes from its own question's row, even on a form
+  that's printed out of place, unless that's 8.4 to 11.6 mm too high (see NOTES.md).
 - **Paper and pencil.** They're the quartiles that NOTES.md gives, of that sheet's own rows, and
   every row is judged by them.
 - **Marks.** Each answer and doubt follows from exactly the limits in NOTES.md. A choice, even one
   that's only proposed, is the darkest bubble in its row. An accepted choice is over one and a half
   times as dark, above the paper, as any other. An accepted blank has no bubble 6 or more above it.
-- **Review.** An answer is accepted exactly when it isn't in doubt, it's the old reader's too, and
-  the readers have the same raw values for that record. A question gets each reason that's true of
-  it and no other, but just one fault of its sheet, and just the first of the doubts
+- **Review.** An answer is accepted exactly when it isn't in doubt, it's the old reader's too, the
+  readers have the same raw values for that record, and the sheet has its first and last rows.
+- **Reasons.** A question gets each reason that's true of it and no other, but just one fault of its
+  sheet, `may_be_shifted` only if its own row was read, and just the first of the doubts
   `unknown_pencil`, `multiple_marks`, `unclear_mark` and `lone_erasure`. It's `changed` exactly when
   both readers have an answer and they differ. Where raw values differ, the old one's is left out.
 - **Tables.** Each question of each record has one line of answers, in order, with its verdict and

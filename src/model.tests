@@ -114,6 +114,7 @@ pub fn Results.add(edit self, form: Form, offset: Size, size: Size) {
     else => (form.fate.name, levels_of(sheet))
   }
 
+  lost_an_end = form.lost_rows.has(0) or form.lost_rows.has(form.questions.size - 1)
   var queued = List<Text>()
   for at, question in form.questions {
     old_answer = if sheet.rows.get(at) is some(row) {
@@ -122,11 +123,13 @@ pub fn Results.add(edit self, form: Form, offset: Size, size: Size) {
       "blank"
     }
 
-    found = match levels {
+    var found = match levels {
       none => Finding { reasons: [state] }
       some(_) if form.lost_rows.has(at) => Finding { reasons: ["missing_row"] }
       some(known) => known.find(form.bubbles(question), old_answer)
     }
+
+    if found.answer != "" and lost_an_end { found.reasons.insert(0, "may_be_shifted") }
 
     evidence = "{found.answer},{old_answer},{found.darkness},{found.erased}"
     if found.reasons.is_empty() {

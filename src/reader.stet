@@ -10,6 +10,12 @@ pub data Response { bubbles: List<Darkness>, judgment: Judgment }
 // There's an item in `responses` for each question, which is none if its row is missing.
 pub data Sheet { feed: Feed, pencil: Pencil, responses: List<Response?> }
 
+// Only the first and last rows show that a form was printed in place. One that has lost its last
+// row gives the same scan as one that's printed a row too high and has lost its first.
+pub fn Sheet.has_both_end_rows(self) -> Bool {
+  @responses.first() is some(some(_)) and @responses.last() is some(some(_))
+}
+
 pub type Reading = judged(Sheet) | refused(Fault)
 
 pub fn read_sheet(scan: Scan) -> Reading uses nothing {

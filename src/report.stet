@@ -252,6 +252,7 @@ fn reason_name(reason: Reason) -> Text {
     :raw_values_differ => "raw_values_differ"
     :refused(fault) => fault.name
     :missing_row => "missing_row"
+    :may_be_shifted => "may_be_shifted"
     :doubtful(doubt) => doubt.name
     :changed => "changed"
   }

@@ -40,6 +40,7 @@ spec fn reason_word(reason: Reason) -> Text {
     :doubtful(:lone_erasure) => "lone_erasure"
     :doubtful(:unknown_pencil) => "unknown_pencil"
     :missing_row => "missing_row"
+    :may_be_shifted => "may_be_shifted"
     :refused(:wrong_length) => "wrong_length"
     :refused(:no_timing_marks) => "no_timing_marks"
     :refused(:stray_timing_mark) => "stray_timing_mark"

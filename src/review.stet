@@ -5,7 +5,13 @@ import ./reader { Reading }
 import ./scan { Answer, Scan }
 import ./timing { Fault, Feed }
 
-pub type Reason = raw_values_differ | refused(Fault) | missing_row | doubtful(Doubt) | changed
+pub type Reason =
+  | raw_values_differ
+  | refused(Fault)
+  | missing_row
+  | may_be_shifted
+  | doubtful(Doubt)
+  | changed
 
 // An answer is none if that reader has none that can be used.
 pub type Verdict {
@@ -36,6 +42,9 @@ spec fn applies(reason: Reason, reading: Reading, question: Size, old_answer: An
     :raw_values_differ => old_answer is none
     :refused(fault) => reading is :refused(found) and found == fault
     :missing_row => reading is :judged(_) and judgment is none
+    :may_be_shifted => judgment is not none
+      and reading is :judged(sheet)
+      and (sheet.responses[0] is none or sheet.responses[sheet.responses.size - 1] is none)
     :doubtful(doubt) => judgment is some(ours) and ours.doubt == doubt
     :changed => judgment is some(ours) and old_answer is some(theirs) and ours.answer != theirs
   }
@@ -69,12 +78,14 @@ pub fn compare(scan: Scan, previous: OldReading?) -> Comparison uses nothing {
     }
   }
 
-  // An answer stands exactly when the readers agree on it and on every raw value, and the new one
-  // has no doubt.
+  // An answer stands exactly when the readers agree on it and on every raw value, the new one has
+  // no doubt, and the sheet has its first and last rows.
   claim every question, verdict in result.verdicts {
     (verdict.accepted() is not none)
       == (previous is some(theirs)
         and theirs.scan == scan
+        and result.reading.response(0) is not none
+        and result.reading.response(scan.questions - 1) is not none
         and result.reading.response(question) is some(response)
         and response.judgment.doubt is none
         and response.judgment.answer == theirs.answers[question])
@@ -116,6 +127,8 @@ fn decide(reading: Reading, question: Size, old_answer: Answer?) -> Verdict {
     reasons.push(:refused(fault))
   } else if judgment is none {
     reasons.push(:missing_row)
+  } else if reading is :judged(sheet) and not sheet.has_both_end_rows() {
+    reasons.push(:may_be_shifted)
   }
 
   if judgment is some(found) {
@@ -140,12 +153,19 @@ pub proof fn no_shifted_answer_is_accepted(
   // A form that's a centimetre too high has the very timing marks of a good one, fed the other way.
   require not -116 <= drop <= -84
 
-  spec comparison = compare(scan, previous)
-  claim every question, verdict in comparison.verdicts {
-    if verdict.accepted() is not none {
-      comparison.reading.response(question) is some(response) and any at, row in scan.rows {
-        truth[at] == question and timing.shows(row, response.bubbles, feed)
+  claim if compare(scan, previous) returns comparison {
+    every question, verdict in comparison.verdicts {
+      if verdict.accepted() is not none {
+        comparison.reading.response(question) is some(response) and any at, row in scan.rows {
+          truth[at] == question and timing.shows(row, response.bubbles, feed)
+        }
       }
     }
+  }
+
+  if compare(scan, previous) returns comparison
+      and comparison.reading is :judged(sheet)
+      and sheet.has_both_end_rows() {
+    timing.end_rows_fix_the_form(scan, feed, drop, truth, sheet.feed)
   }
 }

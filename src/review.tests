@@ -64,6 +64,13 @@ test "a form that's printed a row too high, and loses its first row, has no answ
   expect accepted(scan) == [none, none, none, none]
 }
 
+test "a sheet without its last row has its answers proposed, but they may be shifted" {
+  scan = samples.without_row(marked(45), 3)
+  expect reasons(scan) == [[:may_be_shifted], [:may_be_shifted], [:may_be_shifted], [:missing_row]]
+  expect compare(scan, old_reading(scan)).verdicts.map(verdict => verdict.new_answer)
+    == [:single(0), :single(1), :single(1), none]
+}
+
 test "all of a sheet that can't be placed goes to review" {
   slipped: List<Reason> = [:refused(:wrong_length)]
   expect reasons(Scan { ..marked(45), length: 460 }) == List.filled(4, slipped)

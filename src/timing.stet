@@ -149,3 +149,19 @@ pub proof fn missing_row_shifts_nothing(whole: Scan, torn: Scan, lost: Int) {
       }
   }
 }
+
+// If there are rows beside the first and last questions, the form has no room to be out by a row.
+pub proof fn end_rows_fix_the_form(sheet: Scan, feed: Feed, drop: Int, truth: [Int], found: Feed) {
+  require could_be_from(sheet, feed, drop, truth) and not -116 <= drop <= -84
+  require any row in sheet.rows { is_beside(row, 0, found, sheet.questions) }
+  require any row in sheet.rows { is_beside(row, sheet.questions - 1, found, sheet.questions) }
+
+  claim found == feed
+  claim every at, row in sheet.rows {
+    every question in 0..sheet.questions {
+      if is_beside(row, question, found, sheet.questions) { truth[at] == question }
+    }
+  }
+
+  prove found == feed and -16 <= drop <= 16
+}
