@@ -38,6 +38,12 @@ test "an erasure that the old reader took for a second mark goes to review" {
     == Verdict { new_answer: :single(2), old_answer: :multiple, reasons: [:changed] }
 }
 
+test "erasures aren't accepted as answers, however many rows hold only an erasure" {
+  answered = List<List<Darkness>>.filled(3, [62, 10, 10])
+  erased = List<List<Darkness>>.filled(each(1, 6, 7, 197), [10, 29, 10])
+  expect not accepted(samples.upright(answered + erased)).has(:single(1))
+}
+
 test "a doubt goes to review even if the readers agree" {
   var scan = marked(45)
   scan.rows[0].bubbles[1] = 22
