@@ -131,6 +131,22 @@ pub spec fn is_plain(answer: Answer, bubbles: [Darkness], paper: Int) -> Bool {
   }
 }
 
+// Whether a chosen bubble is too dark for an erasure, whichever bubble on the sheet is a real mark.
+pub spec fn cannot_be_erasure(
+  answer: Answer,
+  bubbles: [Darkness],
+  rows: [Row],
+  paper: Int,
+) -> Bool {
+  if answer is :single(choice) {
+    choice < bubbles.size and every row in rows {
+      every darkness in row.bubbles { 100 * (bubbles[choice] - paper) >= 40 * (darkness - paper) }
+    }
+  } else {
+    true
+  }
+}
+
 // Whether the answer is what's marked, and the doubt is the first that applies.
 pub spec fn is_judgment_of(judgment: Judgment, bubbles: [Darkness], pencil: Pencil) -> Bool {
   is_known = pencil.strength >= 15 and pencil.marked_rows >= 3

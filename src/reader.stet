@@ -57,6 +57,15 @@ pub fn read_sheet(scan: Scan) -> Reading uses nothing {
     }
   }
 
+  // **What may be an erasure is always in doubt,** even if erasures outnumber the sheet's marks.
+  claim if result is :judged(sheet) {
+    every found in sheet.responses {
+      if found is some(Response { bubbles, judgment }) and judgment.doubt is none {
+        marks.cannot_be_erasure(judgment.answer, bubbles, scan.rows, sheet.pencil.paper)
+      }
+    }
+  }
+
   layout = match timing.place(scan) {
     :placed(placed) => placed
     :refused(fault) => return :refused(fault)
