@@ -12,9 +12,10 @@
   so it doesn't, and it has no way to be given an answer key.
 - **How faint is an erasure?** The limits between a mark, a doubtful mark and an erasure haven't been
   tried on real scans. The board should check them against sheets that people have read.
-- **Should a sheet with a few marks far darker than the rest go to a person?** They're taken for
-  blots. So if about three quarters of its visible rows hold only an erasure, those set the pencil,
-  and they're accepted as answers wherever the old reader takes them for marks too.
+- **Is one blot worth a whole sheet's review?** A light pencil with a blot looks just like a sheet of
+  erasures with one real mark, so both go to a person. Ignoring the darkest row would shorten the
+  queue, but accept those erasures. A sheet with dark erasures and no mark at all looks like any
+  light pencil's, so they're accepted wherever the old reader takes them for marks too.
 
 ## Rules that must always hold
 
@@ -33,6 +34,7 @@
   strength, a mark from 65%, and unclear in between.
 - With a strength under 15, or fewer than three rows with anything visible, every question goes to
   review. So does a wholly blank sheet, which may have been filled in with ink that doesn't scan.
+- A sheet whose strength is under 65% of its darkest bubble's, above the paper, goes to review whole.
 - A sheet whose length is off by over 0.8 mm, or that has one timing mark out of place or doubled,
   goes to review whole, since it may have slipped by a row.
 - A reversed sheet, or one with missing rows, keeps the answers on which both readers agree.

@@ -40,7 +40,7 @@ The demo's review.csv:
 | `unclear_mark` | A bubble is too dark for an erasure, and too light for a mark. |
 | `multiple_marks` | More than one bubble is marked. |
 | `lone_erasure` | There's an erasure and no mark, so it may be a very light answer. |
-| `unknown_pencil` | The sheet's marks are too few or too faint to judge by. |
+| `unknown_pencil` | The sheet's marks are too few or too faint to judge by, or one is so much darker that the rest may be erasures. |
 | `missing_row` | The scanner saw no timing mark for this question. |
 | `may_be_shifted` | The sheet's first or last row is missing, so nothing shows that its form was printed in place. Check on the paper which row was lost. |
 | `wrong_length`, `no_timing_marks`, `stray_timing_mark` | The sheet doesn't fit its form, so none of it is read. |
@@ -63,7 +63,8 @@ exact words.
   every row is judged by them.
 - **Marks.** Each answer and doubt follows from exactly the limits in NOTES.md. A choice, even one
   that's only proposed, is the darkest bubble in its row. An accepted choice is over one and a half
-  times as dark, above the paper, as any other. An accepted blank has no bubble 6 or more above it.
+  times as dark, above the paper, as any other in its row, and at least 40% as dark as any on its
+  sheet. An accepted blank has no bubble 6 or more above the paper.
 - **Review.** An answer is accepted exactly when it isn't in doubt, it's the old reader's too, the
   readers have the same raw values for that record, and the sheet has its first and last rows.
 - **Reasons.** A question gets each reason that's true of it and no other, but just one fault of its

@@ -19,6 +19,7 @@ const min_marked_rows = 3
 pub data Pencil {
   paper: Darkness,     // of an empty bubble
   strength: Darkness,  // how much darker than that a usual mark is, or 0 if there are none
+  darkest: Darkness,   // of any bubble
   marked_rows: Size,
 }
 
@@ -28,6 +29,12 @@ spec fn has_rank(values: [Darkness], value: Int, at: Int) -> Bool {
 }
 
 spec fn reaches(row: Row, level: Int) -> Bool { row.bubbles.any(darkness => darkness >= level) }
+
+spec fn is_darkest(level: Int, rows: [Row]) -> Bool {
+  opaque
+
+  rows.any(row => reaches(row, level)) and not rows.any(row => reaches(row, level + 1))
+}
 
 // Whether the paper is the lower quartile of these rows' bubbles, and a usual mark is the upper
 // quartile of their darkest bubbles, leaving out the rows with nothing visible. It only counts, so
@@ -40,6 +47,7 @@ pub spec fn is_pencil_of(pencil: Pencil, rows: [Row]) -> Bool {
   no_darker = marked - rows.count(row => reaches(row, usual + 1))
 
   has_rank(all, pencil.paper, (all.size - 1) / 4)
+    and is_darkest(pencil.darkest, rows)
     and pencil.marked_rows == marked
     and if marked == 0 {
       pencil.strength == 0
@@ -64,8 +72,8 @@ pub fn Pencil.measure(rows: [Row]) -> Pencil {
   proof sorted_has_rank(all, (all.size - 1) / 4)
   prove has_rank(rows.flat_map(row => row.bubbles), paper, (all.size - 1) / 4)
 
-  // The upper quartile is a real mark even if most rows hold only an erasure, and a few blots don't
-  // move it.
+  // The upper quartile is a real mark unless erasures far outnumber the marks, and a few blots
+  // don't move it.
   marks = rows
     .filter_map(row => row.bubbles.max())
     .filter(darkest => darkest >= paper + min_visible)
@@ -82,11 +90,19 @@ pub fn Pencil.measure(rows: [Row]) -> Pencil {
     sorted_has_rank(marks, (marks.size - 1) * 3 / 4)
   }
 
-  Pencil { paper, strength, marked_rows: marks.size }
+  Pencil { paper, strength, darkest: darkest_in(rows), marked_rows: marks.size }
+}
+
+fn darkest_in(rows: [Row]) -> Darkness {
+  claim is_darkest(result, rows)
+
+  rows.filter_map(row => row.bubbles.max()).max() else panic("a placed sheet has bubbles")
 }
 
 fn Pencil.is_reliable(self) -> Bool {
-  @strength >= min_strength and @marked_rows >= min_marked_rows
+  // A far darker bubble may be a blot, or else the real pencil on a sheet that's mostly erasures.
+  has_far_darker = 100 * Int(@strength) < mark_percent * (Int(@darkest) - @paper)
+  @strength >= min_strength and @marked_rows >= min_marked_rows and not has_far_darker
 }
 
 pub type Shade = empty | erasure | unclear | mark
@@ -147,9 +163,16 @@ pub spec fn cannot_be_erasure(
   }
 }
 
+// Whether there are enough marks to judge by, and a usual one is a mark even beside the darkest.
+spec fn is_known_pencil(pencil: Pencil) -> Bool {
+  pencil.strength >= 15
+    and pencil.marked_rows >= 3
+    and 100 * pencil.strength >= 65 * (pencil.darkest - pencil.paper)
+}
+
 // Whether the answer is what's marked, and the doubt is the first that applies.
 pub spec fn is_judgment_of(judgment: Judgment, bubbles: [Darkness], pencil: Pencil) -> Bool {
-  is_known = pencil.strength >= 15 and pencil.marked_rows >= 3
+  is_known = is_known_pencil(pencil)
   marked = bubbles.count(darkness => has_shade(darkness, :mark, pencil))
   is_unclear = bubbles.any(darkness => has_shade(darkness, :unclear, pencil))
   is_erased = bubbles.any(darkness => has_shade(darkness, :erasure, pencil))
@@ -182,7 +205,7 @@ pub fn Pencil.judge(self, bubbles: [Darkness]) -> Judgment {
   }
 
   // One mark, with nothing but erasures beside it, doesn't trouble a person.
-  claim if @strength >= 15 and @marked_rows >= 3 {
+  claim if is_known_pencil(self) {
     every choice, chosen in bubbles {
       if 100 * (chosen - @paper) >= 65 * @strength and every other, darkness in bubbles {
         other == choice or 100 * (darkness - @paper) < 40 * @strength

@@ -6,7 +6,7 @@ fn pencil_of(questions: [List<Darkness>]) -> Pencil {
 
 fn sure(answer: Answer) -> Judgment { Judgment { answer, doubt: none } }
 
-const firm = Pencil { paper: 3, strength: 40, marked_rows: 10 }
+const firm = Pencil { paper: 3, strength: 40, darkest: 44, marked_rows: 10 }
 
 test "the shades change at 6 above the paper, and at 40% and 65% of the pencil" {
   expect [0, 8, 9, 18, 19, 28, 29, 63].map(darkness => firm.shade(Darkness(darkness)))
@@ -36,14 +36,16 @@ test "the same darkness is a mark in a light pencil, and an erasure in a heavy o
 }
 
 test "a blot doesn't set the pencil's strength, and nor do rows that were only erased" {
-  expect pencil_of([[22, 2], [2, 22], [2, 63]]) == Pencil { paper: 2, strength: 20, marked_rows: 3 }
+  expect pencil_of([[22, 2], [2, 22], [2, 63]])
+    == Pencil { paper: 2, strength: 20, darkest: 63, marked_rows: 3 }
   expect pencil_of([[12, 2], [2, 12], [2, 12], [50, 2], [2, 50], [2, 7]])
-    == Pencil { paper: 2, strength: 48, marked_rows: 5 }
+    == Pencil { paper: 2, strength: 48, darkest: 50, marked_rows: 5 }
 }
 
 test "the paper and the pencil are quartiles, whatever order the rows come in" {
   rows: List<List<Darkness>> = [[50, 1], [4, 30], [60, 3], [0, 20], [40, 2]]
-  expect pencil_of(each(rows, rows.reversed())) == Pencil { paper: 2, strength: 48, marked_rows: 5 }
+  expect pencil_of(each(rows, rows.reversed()))
+    == Pencil { paper: 2, strength: 48, darkest: 60, marked_rows: 5 }
 }
 
 test "with a faint pencil or too few marks, even a blank row is doubtful" {
@@ -57,6 +59,12 @@ test "with a faint pencil or too few marks, even a blank row is doubtful" {
   ]
 
   expect pencil_of(sheets[each(0..4)]).judge([2, 2]).doubt == :unknown_pencil
+}
+
+test "the pencil is unknown if its usual mark is under 65% of the darkest" {
+  expect pencil_of([[28, 2], [2, 28], [2, 42]]).judge([28, 2]) == sure(:single(0))
+  expect pencil_of([[28, 2], [2, 28], [2, each(43, 63)]]).judge([28, 2])
+    == Judgment { answer: :single(0), doubt: :unknown_pencil }
 }
 
 type Paper = Int where 0 <= it <= 15

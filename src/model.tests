@@ -63,7 +63,7 @@ fn answer_of(marked: Str) -> Text {
   }
 }
 
-data Levels { paper: Int, strength: Int, marked_rows: Int }
+data Levels { paper: Int, strength: Int, heaviest: Int, marked_rows: Int }
 
 fn levels_of(sheet: Scan) -> Levels {
   all = sheet.rows.flat_map(row => row.bubbles).sorted()
@@ -73,7 +73,7 @@ fn levels_of(sheet: Scan) -> Levels {
     .filter(ink => ink >= 6)
     .sorted()
   strength = if inks.is_empty() { 0 } else { inks[(inks.size - 1) * 3 / 4] }
-  Levels { paper, strength, marked_rows: inks.size }
+  Levels { paper, strength, heaviest: inks.last() else 0, marked_rows: inks.size }
 }
 
 // The visible bubbles that have at least `low` percent of the pencil's strength, and under `high`.
@@ -92,6 +92,7 @@ fn Levels.find(self, bubbles: [Darkness], old_answer: Str) -> Finding {
   erased = @between(bubbles, 0, 40)
   var reasons = List<Text>()
   if @strength < 15 or @marked_rows < 3 { reasons.push("unknown_pencil") }
+  if 100 * @strength < 65 * @heaviest { reasons.push("unknown_pencil") }
   if marked.size > 1 { reasons.push("multiple_marks") }
   if @between(bubbles, 40, 65) != "" { reasons.push("unclear_mark") }
   if marked == "" and erased != "" { reasons.push("lone_erasure") }
