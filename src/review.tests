@@ -44,6 +44,13 @@ test "erasures aren't accepted as answers, however many rows hold only an erasur
   expect not accepted(samples.upright(answered + erased)).has(:single(1))
 }
 
+test "a light mark isn't overlooked on the clean part of a sheet that's mostly grey" {
+  grey = List<List<Darkness>>.filled(5, [38, 20, 20])
+  clean: List<Darkness> = [each(2, 32), 25, 2]
+  expect accepted(samples.upright(grey + [clean]))
+    == [:single(0), :single(0), :single(0), :single(0), :single(0), none]
+}
+
 test "a doubt goes to review even if the readers agree" {
   var scan = marked(45)
   scan.rows[0].bubbles[1] = 22
