@@ -147,6 +147,23 @@ pub spec fn is_plain(answer: Answer, bubbles: [Darkness], paper: Int) -> Bool {
   }
 }
 
+// Whether the answer looks right from its row alone, whichever other bubble is taken for the paper:
+// a choice is over a third darker than the rest, and in a blank nothing stands out by over 10.
+pub spec fn is_plain_in_row(answer: Answer, bubbles: [Darkness]) -> Bool {
+  every at, paper in bubbles {
+    every other, darkness in bubbles {
+      match answer {
+        :single(choice) => choice < bubbles.size
+          and (at == choice
+            or other == choice
+            or 3 * (bubbles[choice] - paper) > 4 * (darkness - paper))
+        :blank => darkness - paper <= 10
+        :multiple => false
+      }
+    }
+  }
+}
+
 // Whether a chosen bubble is too dark for an erasure, whichever bubble on the sheet is a real mark.
 pub spec fn cannot_be_erasure(
   answer: Answer,
@@ -198,6 +215,9 @@ pub fn Pencil.judge(self, bubbles: [Darkness]) -> Judgment {
 
   claim is_judgment_of(result, bubbles, self)
   claim if result.doubt is none { is_plain(result.answer, bubbles, @paper) }
+
+  // **No mark is overlooked,** even in a row whose paper isn't like the rest of the sheet's.
+  claim if result.doubt is none { is_plain_in_row(result.answer, bubbles) }
 
   // **An erasure is never taken over a darker mark,** even in an answer that's only proposed.
   claim if result.answer is :single(choice) {
