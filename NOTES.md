@@ -31,7 +31,8 @@
 - A sheet's paper is the lower quartile of its bubbles. Its pencil's strength is how far above that
   the upper quartile of its rows' darkest bubbles is, leaving out rows with nothing visible.
 - A bubble is visible from 6 above the paper. It's then an erasure below 40% of the pencil's
-  strength, a mark from 65%, and unclear in between.
+  strength, a mark from 65%, and unclear in between. One that's 6 or more below the paper sends its
+  row to review.
 - With a strength under 15, or fewer than three rows with anything visible, every question goes to
   review. So does a wholly blank sheet, which may have been filled in with ink that doesn't scan.
 - A sheet whose strength is under 65% of its darkest bubble's, above the paper, goes to review whole.

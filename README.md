@@ -40,6 +40,7 @@ The demo's review.csv:
 | `unclear_mark` | A bubble is too dark for an erasure, and too light for a mark. |
 | `multiple_marks` | More than one bubble is marked. |
 | `lone_erasure` | There's an erasure and no mark, so it may be a very light answer. |
+| `uneven_paper` | A bubble is visibly lighter than the sheet's paper, so a light mark in its row could be overlooked. |
 | `unknown_pencil` | The sheet's marks are too few or too faint to judge by, or one is so much darker that the rest may be erasures. |
 | `missing_row` | The scanner saw no timing mark for this question. |
 | `may_be_shifted` | The sheet's first or last row is missing, so nothing shows that its form was printed in place. Check on the paper which row was lost. |
@@ -64,13 +65,14 @@ exact words.
 - **Marks.** Each answer and doubt follows from exactly the limits in NOTES.md. A choice, even one
   that's only proposed, is the darkest bubble in its row. An accepted choice is over one and a half
   times as dark, above the paper, as any other in its row, and at least 40% as dark as any on its
-  sheet. An accepted blank has no bubble 6 or more above the paper.
+  sheet. An accepted blank has no bubble 6 or more above the paper, or over 10 above another.
 - **Review.** An answer is accepted exactly when it isn't in doubt, it's the old reader's too, the
   readers have the same raw values for that record, and the sheet has its first and last rows.
 - **Reasons.** A question gets each reason that's true of it and no other, but just one fault of its
   sheet, `may_be_shifted` only if its own row was read, and just the first of the doubts
-  `unknown_pencil`, `multiple_marks`, `unclear_mark` and `lone_erasure`. It's `changed` exactly when
-  both readers have an answer and they differ. Where raw values differ, the old one's is left out.
+  `unknown_pencil`, `multiple_marks`, `unclear_mark`, `lone_erasure` and `uneven_paper`. It's
+  `changed` exactly when both readers have an answer and they differ. Where raw values differ, the
+  old one's is left out.
 - **Tables.** Each question of each record has one line of answers, in order, with its verdict and
   both readers' answers. The queue has just the lines in review, with their reasons, and the runs of
   damage. Each record and run of damage has one line of sheets.

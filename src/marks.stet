@@ -128,7 +128,7 @@ pub fn Pencil.shade(self, darkness: Darkness) -> Shade {
   if 100 * ink >= unclear_percent * Int(@strength) { :unclear } else { :erasure }
 }
 
-pub type Doubt = unknown_pencil | multiple_marks | unclear_mark | lone_erasure
+pub type Doubt = unknown_pencil | multiple_marks | unclear_mark | lone_erasure | uneven_paper
 
 pub data Judgment { answer: Answer, doubt: Doubt? }
 
@@ -187,12 +187,18 @@ spec fn is_known_pencil(pencil: Pencil) -> Bool {
     and 100 * pencil.strength >= 65 * (pencil.darkest - pencil.paper)
 }
 
+// Whether no bubble is visibly lighter than the paper.
+spec fn is_on_paper(bubbles: [Darkness], paper: Int) -> Bool {
+  every darkness in bubbles { darkness > paper - 6 }
+}
+
 // Whether the answer is what's marked, and the doubt is the first that applies.
 pub spec fn is_judgment_of(judgment: Judgment, bubbles: [Darkness], pencil: Pencil) -> Bool {
   is_known = is_known_pencil(pencil)
   marked = bubbles.count(darkness => has_shade(darkness, :mark, pencil))
   is_unclear = bubbles.any(darkness => has_shade(darkness, :unclear, pencil))
   is_erased = bubbles.any(darkness => has_shade(darkness, :erasure, pencil))
+  is_clear = is_known and not is_unclear and (marked == 1 or (marked == 0 and not is_erased))
 
   is_right_answer = match judgment.answer {
     :blank => marked == 0
@@ -206,7 +212,8 @@ pub spec fn is_judgment_of(judgment: Judgment, bubbles: [Darkness], pencil: Penc
     some(:multiple_marks) => is_known and marked > 1
     some(:unclear_mark) => is_known and marked <= 1 and is_unclear
     some(:lone_erasure) => is_known and marked == 0 and not is_unclear and is_erased
-    none => is_known and not is_unclear and (marked == 1 or (marked == 0 and not is_erased))
+    some(:uneven_paper) => is_clear and not is_on_paper(bubbles, pencil.paper)
+    none => is_clear and is_on_paper(bubbles, pencil.paper)
   }
 }
 
@@ -225,7 +232,7 @@ pub fn Pencil.judge(self, bubbles: [Darkness]) -> Judgment {
   }
 
   // One mark, with nothing but erasures beside it, doesn't trouble a person.
-  claim if is_known_pencil(self) {
+  claim if is_known_pencil(self) and is_on_paper(bubbles, @paper) {
     every choice, chosen in bubbles {
       if 100 * (chosen - @paper) >= 65 * @strength and every other, darkness in bubbles {
         other == choice or 100 * (darkness - @paper) < 40 * @strength
@@ -254,6 +261,9 @@ fn Pencil.doubt(self, answer: Answer, bubbles: [Darkness]) -> Doubt? {
   if answer == :blank and bubbles.any(darkness => @shade(darkness) == :erasure) {
     return :lone_erasure
   }
+
+  // On the clean part of a sheet that's mostly grey, a mark may be no darker than the grey.
+  if bubbles.any(darkness => darkness + min_visible <= @paper) { return :uneven_paper }
 
   none
 }

@@ -67,6 +67,13 @@ test "the pencil is unknown if its usual mark is under 65% of the darkest" {
     == Judgment { answer: :single(0), doubt: :unknown_pencil }
 }
 
+test "a row is doubtful if a bubble is 6 or more lighter than the sheet's paper" {
+  grey = Pencil { ..firm, paper: 20, darkest: 60 }
+  expect grey.judge([15, 25, 20]) == sure(:blank)
+  expect grey.judge([14, 25, 20]) == Judgment { answer: :blank, doubt: :uneven_paper }
+  expect grey.judge([14, 25, 60]) == Judgment { answer: :single(2), doubt: :uneven_paper }
+}
+
 type Paper = Int where 0 <= it <= 15
 type Strength = Int where 20 <= it <= 44
 type Column = Int where 0 <= it < 4

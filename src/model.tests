@@ -96,6 +96,7 @@ fn Levels.find(self, bubbles: [Darkness], old_answer: Str) -> Finding {
   if marked.size > 1 { reasons.push("multiple_marks") }
   if @between(bubbles, 40, 65) != "" { reasons.push("unclear_mark") }
   if marked == "" and erased != "" { reasons.push("lone_erasure") }
+  if bubbles.any(bubble => @paper - bubble >= 6) { reasons.push("uneven_paper") }
   reasons.truncate(1)
   if answer_of(marked) != old_answer { reasons.push("changed") }
 

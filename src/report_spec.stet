@@ -38,6 +38,7 @@ spec fn reason_word(reason: Reason) -> Text {
     :doubtful(:unclear_mark) => "unclear_mark"
     :doubtful(:multiple_marks) => "multiple_marks"
     :doubtful(:lone_erasure) => "lone_erasure"
+    :doubtful(:uneven_paper) => "uneven_paper"
     :doubtful(:unknown_pencil) => "unknown_pencil"
     :missing_row => "missing_row"
     :may_be_shifted => "may_be_shifted"
