@@ -1,7 +1,7 @@
 // These tests call the real C code, in its sandbox.
 import codec
 import ./samples { AnyScan }
-import ./scan { Row }
+import ./scan { Darkness, Row }
 
 fn old_answers(sheet: Scan) -> List<Answer> {
   reading = Legacy.read(Legacy.pack(sheet)) else panic("it was just packed")
@@ -43,6 +43,20 @@ test "a record that is damaged, cut short or too long is refused" {
 test "a bubble is a mark from darkness 28" {
   expect old_answers(samples.upright([[0, 27], [0, 28], [28, 63]]))
     == [:blank, :single(1), :multiple]
+}
+
+test "any two or more marks are a multiple answer" {
+  for marks in 0..256 {
+    chosen = List.filled_by(8, choice => choice).filter(choice => ((marks >> choice) & 1) == 1)
+    bubbles = List.filled_by(8, choice => Darkness(if chosen.has(choice) { 28 } else { 27 }))
+    expected: Answer = match chosen {
+      [] => :blank
+      [choice] => :single(choice)
+      else => :multiple
+    }
+
+    expect old_answers(samples.upright([bubbles])) == [expected]
+  }
 }
 
 test "its known faults: a missing row shifts answers, and a reversed sheet is read backward" {

@@ -114,6 +114,27 @@ test "a raw value that differs is queued and exits with 1" with scenarios {
   })
 }
 
+test "each run of damage is counted, and each sheet whose raw values differ" with scenarios {
+  with_tool(() => {
+    count = each(2, 3)
+    record = Legacy.pack(abc())
+    var file = List<u8>()
+    for _ in 0..count {
+      file.append(record)
+      Legacy.read.answer_next(none)
+    }
+
+    runs = each(0, 2, 3)
+    for _ in 0..runs { file.append(concat(["?", record])) }
+
+    write_file("scans", file)
+    outcome = run_command("read scans out")
+    expect outcome.exit_code == 1
+    expect outcome.stdout.lines()[3..]
+      == ["sheets whose raw values differ: {count}", "runs of damaged bytes: {runs}"]
+  })
+}
+
 test "an answer key that's scanned with the batch changes nothing on a candidate's sheet"
     with scenarios {
   with_tool(() => {
