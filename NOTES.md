@@ -16,6 +16,10 @@
   erasures with one real mark, so both go to a person. Ignoring the darkest row would shorten the
   queue, but accept those erasures. A sheet with dark erasures and no mark at all looks like any
   light pencil's, so they're accepted wherever the old reader takes them for marks too.
+- **Should a serial number that appears twice go to a person?** It's read twice with no warning, even
+  if the accepted answers differ, and only the record number tells them apart.
+- **Does the board count its sheets?** A file has no count of its records, so one that's empty, or cut
+  exactly between two, looks complete and exits with 0. `read` could be told how many to expect.
 
 ## Rules that must always hold
 
@@ -41,7 +45,7 @@
 - A reversed sheet, or one with missing rows, keeps the answers on which both readers agree.
 - Questions and records are numbered from 1. A run of damaged bytes takes one record number, however
   many sheets it held, and reading goes on at the next undamaged record.
-- A file has no count of its records, so one that's cut exactly between two looks complete.
-- A serial number that appears twice is read twice, and only the record number tells them apart.
+- Rows are placed by their positions, even if a record has them out of order.
 - `read` refuses a folder that exists, so that it never replaces a queue that someone is working on.
 - `pack` prints nothing unless the whole listing is valid. src/listing.stet gives its format.
+  Its lines end in LF or CR LF. A lone CR doesn't end a comment, so sheets after one are skipped.

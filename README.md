@@ -15,8 +15,9 @@ Building needs a C compiler. Keep the folder sheetscan.foreign beside the progra
 
 `pack` turns a text listing into records with the old C packer. `read` makes a new folder, whole or
 not at all, and prints totals. It exits with 0, or with 1 if the results are written but some bytes
-were damaged or the readers' raw values differ, or with 2 if it couldn't run. 100,000 sheets of 100
-questions take about 10 seconds and 200 MB, most of it for the input and the queue.
+were damaged or the readers' raw values differ, or with 2 if it couldn't run. 101 means that the C
+code's process died, or that the results were saved but the totals couldn't be printed. 100,000
+sheets of 100 questions take about 10 seconds and 200 MB, or 500 MB if they all go to review.
 
 | File | Has a line for | With |
 |-|-|-|
@@ -59,7 +60,8 @@ exact words.
   upright or reversed. If a sheet that fits the form loses a row, every other row stays on its
   question. A sheet is refused only if its length or its timing marks don't fit the form.
   Whichever rows are lost, an accepted answer comes from its own question's row, even on a form
-  that's printed out of place, unless that's 8.4 to 11.6 mm too high (see NOTES.md).
+  that's printed out of place, unless that's 8.4 to 11.6 mm too high (see NOTES.md). This takes the
+  scanner to measure each timing mark to within 0.8 mm.
 - **Paper and pencil.** They're the quartiles that NOTES.md gives, of that sheet's own rows, and
   every row is judged by them.
 - **Marks.** Each answer and doubt follows from exactly the limits in NOTES.md. A choice, even one
@@ -78,7 +80,7 @@ exact words.
   damage. Each record and run of damage has one line of sheets.
 - **Totals.** The sheets read are the file's records, and the answers accepted and to review add up
   to their questions. A `read` that saves its results chooses exit code 0 exactly when every byte is
-  in a record and no raw values differ.
+  in a record and the totals count no sheet whose raw values differ.
 - **Odd input** can't crash or hang the new reader as it unpacks, judges and compares a sheet.
 
 The proofs stop at the text of each table, and at the totals as numbers. They take the claims of
@@ -93,6 +95,8 @@ file or anything else. The command takes no answer key.
 **Only tested:**
 - The C code, the listing and `pack`.
 - The tables' headers, the cells `darkness` and `erased`, and a sheet's cells from `state` to `pencil`.
+- The `offset` and `bytes` of a run of damage.
+- Carrying the counts of changed answers and differing raw values from each sheet to the final totals.
 - Saving each table in its own file, making the folder whole or not at all, and printing the totals.
 
 The tests compare the two unpackers on generated and damaged records, compare every cell and total
