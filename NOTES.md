@@ -10,16 +10,16 @@
   form, such as an extra timing mark at its top, would show it.
 - **Should the command score the sheets?** The spec names only answers and a review queue as output,
   so it doesn't, and it has no way to be given an answer key.
-- **How faint is an erasure?** The limits between a mark, a doubtful mark and an erasure haven't been
-  tried on real scans. The board should check them against sheets that people have read.
-- **Is one blot worth a whole sheet's review?** A light pencil with a blot looks just like a sheet of
-  erasures with one real mark, so both go to a person. Ignoring the darkest row would shorten the
+- **How faint is an erasure?** The limits between a mark, a doubtful mark and an erasure haven't
+  been tried on real scans. The board should check them against sheets that people have read.
+- **Is one blot worth a whole sheet's review?** A light pencil with a blot looks just like a sheet
+  of erasures with one real mark, so both go to a person. Ignoring the darkest row would shorten the
   queue, but accept those erasures. A sheet with dark erasures and no mark at all looks like any
   light pencil's, so they're accepted wherever the old reader takes them for marks too.
-- **Should a serial number that appears twice go to a person?** It's read twice with no warning, even
-  if the accepted answers differ, and only the record number tells them apart.
-- **Does the board count its sheets?** A file has no count of its records, so one that's empty, or cut
-  exactly between two, looks complete and exits with 0. `read` could be told how many to expect.
+- **Should a serial number that appears twice go to a person?** It's read twice with no warning,
+  even if the accepted answers differ, and only the record number tells them apart.
+- **Does the board count its sheets?** A file has no count of its records, so one that's empty, or
+  cut exactly between two, looks complete and exits with 0. `read` could be told how many to expect.
 
 ## Rules that must always hold
 
@@ -39,10 +39,12 @@
   row to review.
 - With a strength under 15, or fewer than three rows with anything visible, every question goes to
   review. So does a wholly blank sheet, which may have been filled in with ink that doesn't scan.
-- A sheet whose strength is under 65% of its darkest bubble's, above the paper, goes to review whole.
+- A sheet whose strength is under 65% of its darkest bubble's, above the paper, goes to review
+  whole.
 - A sheet whose length is off by over 0.8 mm, or that has one timing mark out of place or doubled,
   goes to review whole, since it may have slipped by a row.
-- A reversed sheet, or one with missing rows, keeps the answers on which both readers agree.
+- A reversed sheet, or one with missing rows, keeps the answers on which both readers agree. But
+  one without its first or last row goes to review whole.
 - Questions and records are numbered from 1. A run of damaged bytes takes one record number, however
   many sheets it held, and reading goes on at the next undamaged record.
 - Rows are placed by their positions, even if a record has them out of order.

@@ -94,9 +94,11 @@ file or anything else. The command takes no answer key.
 
 **Only tested:**
 - The C code, the listing and `pack`.
-- The tables' headers, the cells `darkness` and `erased`, and a sheet's cells from `state` to `pencil`.
+- The tables' headers, the cells `darkness` and `erased`, and a sheet's cells from `state` to
+  `pencil`.
 - The `offset` and `bytes` of a run of damage.
-- Carrying the counts of changed answers and differing raw values from each sheet to the final totals.
+- Carrying the counts of changed answers and differing raw values from each sheet to the final
+  totals.
 - Saving each table in its own file, making the folder whole or not at all, and printing the totals.
 
 The tests compare the two unpackers on generated and damaged records, compare every cell and total

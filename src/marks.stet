@@ -223,7 +223,7 @@ pub fn Pencil.judge(self, bubbles: [Darkness]) -> Judgment {
   claim is_judgment_of(result, bubbles, self)
   claim if result.doubt is none { is_plain(result.answer, bubbles, @paper) }
 
-  // **No mark is overlooked,** even in a row whose paper isn't like the rest of the sheet's.
+  // **A mark that stands out isn't overlooked,** even if its row's paper isn't like the sheet's.
   claim if result.doubt is none { is_plain_in_row(result.answer, bubbles) }
 
   // **An erasure is never taken over a darker mark,** even in an answer that's only proposed.

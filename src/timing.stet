@@ -163,5 +163,6 @@ pub proof fn end_rows_fix_the_form(sheet: Scan, feed: Feed, drop: Int, truth: [I
     }
   }
 
+  // Two tolerances here and two at any other row add up to less than the pitch.
   prove found == feed and -16 <= drop <= 16
 }
