@@ -2,33 +2,19 @@
 
 ## Open questions about the spec
 
-- **What do the scanner's records and the printed form look like?** The spec gives neither, so both
-  are made up here, and legacy/omr.h describes them.
-- **Can a form be printed a centimetre too high?** Any other that's out by over 0.8 mm is sent to a
-  person, but that one gives the same record as a good form fed the other way. If it's also fed
-  reversed, both readers read it backward and its wrong answers are accepted. Only a change to the
-  form, such as an extra timing mark at its top, would show it.
-- **Should the command score the sheets?** The spec names only answers and a review queue as output,
-  so it doesn't, and it has no way to be given an answer key.
-- **How faint is an erasure?** The limits between a mark, a doubtful mark and an erasure haven't
-  been tried on real scans. The board should check them against sheets that people have read.
-- **Is one blot worth a whole sheet's review?** A light pencil with a blot looks just like a sheet
-  of erasures with one real mark, so both go to a person. Ignoring the darkest row would shorten the
-  queue, but accept those erasures. A sheet with dark erasures and no mark at all looks like any
-  light pencil's, so they're accepted wherever the old reader takes them for marks too.
-- **Should a serial number that appears twice go to a person?** It's read twice with no warning,
-  even if the accepted answers differ, and only the record number tells them apart.
-- **Does the board count its sheets?** A file has no count of its records, so one that's empty, or
-  cut exactly between two, looks complete and exits with 0. `read` could be told how many to expect.
+None.
 
 ## Rules that must always hold
 
 1. The darkness that is read for a bubble is exactly what the old reader reads.
 2. No answer changes from the old reader's unless a person is asked to look at it.
-3. The answer key never influences how a mark is read. Nor does anybody else's sheet.
+3. The answer key never influences how a mark is read. Another sheet can send an answer to review,
+   but never changes how its marks are read.
 4. A missing row never shifts later answers onto other questions.
 5. A doubtful answer goes to a person. An erasure is never taken over a darker mark.
 6. No sheet or question is dropped silently: each is answered, or is in the review queue.
+7. No answer is accepted from a record whose serial is on another record in the file.
+8. With `--expect N`, exit 0 means that exactly N sheets were read, all with different serials.
 
 ## Other rules
 

@@ -49,6 +49,18 @@ The demo's review.csv:
 | `raw_values_differ` | The readers unpacked the record differently, so neither is trusted. |
 | `damaged_record` | These bytes aren't a record. Look for the sheets that are absent, and scan them again. |
 
+## Limits
+
+- The record and the printed form are made up, and legacy/omr.h describes them. The darkness limits
+  in NOTES.md stand until there are real scans to check them against.
+- One blot can send a whole sheet to review, since a light pencil with a blot looks just like a
+  sheet of erasures with one real mark. A lost first or last row always does.
+- A form that's printed a centimetre too high and also fed reversed gives the same record as a good
+  one. Both readers read it backward, and its wrong answers are accepted.
+- Dark erasures on a sheet with no real mark look like a light pencil, so they're accepted wherever
+  the old reader takes them for marks too.
+- `read` doesn't score, and never takes an answer key.
+
 ## How sure it is
 
 **Proved,** for any input and whatever the old reader returns. `stet prove --list-claims` has the
@@ -60,7 +72,7 @@ exact words.
   upright or reversed. If a sheet that fits the form loses a row, every other row stays on its
   question. A sheet is refused only if its length or its timing marks don't fit the form.
   Whichever rows are lost, an accepted answer comes from its own question's row, even on a form
-  that's printed out of place, unless that's 8.4 to 11.6 mm too high (see NOTES.md). This takes the
+  that's printed out of place, unless that's 8.4 to 11.6 mm too high (see Limits). This takes the
   scanner to measure each timing mark to within 0.8 mm.
 - **Paper and pencil.** They're the quartiles that NOTES.md gives, of that sheet's own rows, and
   every row is judged by them.

@@ -49,7 +49,7 @@ test "a form that's printed out of place is refused" {
   }
 }
 
-// No reader could tell these apart. NOTES.md has the limit.
+// No reader could tell these apart. README.md has the limit.
 test "a form that's printed a whole centimetre too high has a reversed sheet's timing marks" {
   sheet = samples.upright(numbered(10))
   expect samples.moved(sheet, -100).rows.map(row => row.position)
