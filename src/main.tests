@@ -21,7 +21,9 @@ test "pack prints nothing for a listing with a mistake" with scenarios {
   })
 }
 
-fn abc() -> Scan { samples.upright([[45, 2, 14], [2, 45, 3], [3, 2, 45]]) }
+fn abc(serial: u32 = 1001) -> Scan {
+  Scan { ..samples.upright([[45, 2, 14], [2, 45, 3], [3, 2, 45]]), serial }
+}
 
 fn write_scans(scans: [Scan]) {
   write_file("scans", scans.flat_map(sheet => Legacy.pack(sheet)))
@@ -81,7 +83,7 @@ test "an empty file is a batch with no sheets" with scenarios {
 test "damage is queued and exits with 1, and the sheets around it are read" with scenarios {
   with_tool(() => {
     record = Legacy.pack(abc())
-    write_file("scans", concat([record, record[..20], record[1..], record]))
+    write_file("scans", concat([record, record[..20], record[1..], Legacy.pack(abc(1002))]))
     outcome = run_command("read scans out")
     expect outcome.exit_code == 1 and outcome.stdout.contains("runs of damaged bytes: 1")
     expect table_lines("out/answers.csv").size == 6
@@ -117,15 +119,16 @@ test "a raw value that differs is queued and exits with 1" with scenarios {
 test "each run of damage is counted, and each sheet whose raw values differ" with scenarios {
   with_tool(() => {
     count = each(2, 3)
-    record = Legacy.pack(abc())
     var file = List<u8>()
-    for _ in 0..count {
-      file.append(record)
+    for at in 0..count {
+      file.append(Legacy.pack(abc(u32(at))))
       Legacy.read.answer_next(none)
     }
 
     runs = each(0, 2, 3)
-    for _ in 0..runs { file.append(concat(["?", record])) }
+    for at in 0..runs {
+      file.append(concat(["?", Legacy.pack(abc(u32(count + at)))]))
+    }
 
     write_file("scans", file)
     outcome = run_command("read scans out")
@@ -146,7 +149,7 @@ test "an answer key that's scanned with the batch changes nothing on a candidate
 
     write_scans([candidate])
     expect run_command("read scans alone").exit_code == 0
-    write_scans([keys[each(0, 1)], candidate])
+    write_scans([Scan { ..keys[each(0, 1)], serial: 1 }, candidate])
     expect run_command("read scans both").exit_code == 0
 
     // Only the record's number differs.
