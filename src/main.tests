@@ -138,6 +138,35 @@ test "each run of damage is counted, and each sheet whose raw values differ" wit
   })
 }
 
+test "one serial never gets two sets of accepted answers" with scenarios {
+  with_tool(() => {
+    write_scans([samples.seven_abc(), samples.eight_cab(), samples.seven_aba()])
+    stdout = """
+      sheets read: 3
+      answers accepted: 3
+      answers to review: 6, of which changed: 0
+      sheets whose raw values differ: 0
+      runs of damaged bytes: 0
+      sheets with a repeated serial: 2
+
+      """
+    expect run_command("read scans out") == CommandResult { exit_code: 1, stdout }
+    expect table_lines("out/review.csv") == [
+      "1,7,1,repeated_serial,A,A,54 9 4,",
+      "1,7,2,repeated_serial,B,B,8 52 8,",
+      "1,7,3,repeated_serial,C,C,5 9 53,",
+      "3,7,1,repeated_serial,A,A,55 4 4,",
+      "3,7,2,repeated_serial,B,B,9 57 8,",
+      "3,7,3,repeated_serial,A,A,54 9 4,",
+    ]
+    expect table_lines("out/sheets.csv") == [
+      "1,7,0,29,upright,same,0,8,45,0,3",
+      "2,8,29,29,upright,same,0,7,47,0,0",
+      "3,7,58,29,upright,same,0,4,51,0,3",
+    ]
+  })
+}
+
 test "an answer key that's scanned with the batch changes nothing on a candidate's sheet"
     with scenarios {
   with_tool(() => {

@@ -32,6 +32,30 @@ pub fn without_row(sheet: Scan, at: Int) -> Scan {
   Scan { ..sheet, rows: sheet.rows[..at] + sheet.rows[at + 1..] }
 }
 
+// Three questions of three choices, with the small errors that a scanner makes.
+fn scanned(serial: u32, length: u16, rows: [(Position, List<Darkness>)]) -> Scan {
+  Scan {
+    serial,
+    questions: 3,
+    choices: 3,
+    length,
+    rows: rows.map(((position, bubbles)) => Row { position, bubbles }),
+  }
+}
+
+// Each of these is named for its serial and its answers.
+pub fn seven_abc() -> Scan {
+  scanned(7, 382, [(193, [54, 9, 4]), (242, [8, 52, 8]), (286, [5, 9, 53])])
+}
+
+pub fn seven_aba() -> Scan {
+  scanned(7, 373, [(207, [55, 4, 4]), (241, [9, 57, 8]), (273, [54, 9, 4])])
+}
+
+pub fn eight_cab() -> Scan {
+  scanned(8, 375, [(193, [7, 8, 54]), (246, [58, 5, 8]), (281, [7, 52, 6])])
+}
+
 // Generated values that make any scan at all. A Scan's own `where` is too hard to meet by chance.
 pub data AnyScan {
   serial: u32,
