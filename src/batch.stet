@@ -2,7 +2,7 @@
 import file_trees
 import system
 import ./legacy { Legacy }
-import ./records { records_in }
+import ./records { records_in, serials_in }
 import ./report { Report, Totals }
 import ./review
 
@@ -21,6 +21,14 @@ pub spec fn accounts_for(totals: Totals, scans: [u8], rest: [u8]) -> Bool {
     and totals.accepted + totals.to_review == questions_in(scans) - questions_in(rest)
     and totals.damaged <= damaged_bytes_in(scans) - damaged_bytes_in(rest)
     and (totals.damaged == 0) == (damaged_bytes_in(scans) == damaged_bytes_in(rest))
+}
+
+spec fn accepts_no_repeat(results: Report, scans: [u8]) -> Bool {
+  every serial: Int {
+    if serials_in(scans).count_of(serial) > 1 {
+      not report.accepts_any(results.answers.lines, serial)
+    }
+  }
 }
 
 // The folder appears whole or not at all. One that exists is refused, since somebody may be working
@@ -43,6 +51,9 @@ pub fn save_results(scans: [u8], folder: Path) -> Totals {
 // The answers are by far the largest table, so they're passed on as they come.
 fn read_batch<E>(scans: [u8], add_answers: fn([u8]) fails E) -> Report {
   claim if succeeds { accounts_for(result.totals, scans, []) }
+
+  // **No answer is accepted for a serial that's on more than one record.**
+  claim if succeeds { accepts_no_repeat(result, scans) }
 
   var results = Report.new(), offset = 0
   add_answers(results.take_answers())

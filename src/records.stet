@@ -56,10 +56,16 @@ pub spec fn is_scan_of(scan: Scan, record: [u8]) -> Bool {
 // A file's records, in order. Any byte that's outside them is damage.
 pub spec fn records_in(bytes: [u8]) -> [List<u8>] {
   decreases bytes.size
+  claim every record in result { record.size >= 17 }
 
   if bytes.size == 0 { return [] }
   if not starts_with_record(bytes) { return records_in(bytes[1..]) }
   [bytes[..record_size(bytes)]] + records_in(bytes[record_size(bytes)..])
+}
+
+// Each record's serial, in order. Damage has none.
+pub spec fn serials_in(bytes: [u8]) -> [Int] {
+  records_in(bytes).map(record => big_endian(record[4..8]))
 }
 
 pub fn first_piece(bytes: [u8]) -> Piece {

@@ -9,6 +9,13 @@ spec fn is_agreed(line: [Text]) -> Bool {
   line.size == 8 and line[3] != "" and line[3] == line[4] and line[3] == line[5]
 }
 
+// Whether any of these lines of the answers accepts one for that serial.
+pub spec fn accepts_any(answers: [Line], serial: Int) -> Bool {
+  any line in answers {
+    line.size == 8 and line[1] == signed_decimal(serial) and line[3] != "review"
+  }
+}
+
 // Damage has no question's number.
 spec fn is_for_question(line: [Text]) -> Bool { line.size == 8 and line[2] != "" }
 
