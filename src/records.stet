@@ -13,6 +13,16 @@ const darkness_bits = 6
 // A run of bytes: one record, or with no scan, damage that lasts until the next record.
 pub data Piece { size: Size, scan: Scan? }
 
+// What a record says before its rows, and the size of the whole record.
+data Header {
+  serial: u32,
+  questions: QuestionCount,
+  choices: ChoiceCount,
+  length: u16,
+  row_count: Size,
+  size: Size,
+}
+
 // The specs below write out the numbers in legacy/omr.h again, so that a slip in a constant above
 // fails a proof.
 
@@ -101,6 +111,28 @@ pub fn first_piece(bytes: [u8]) -> Piece {
   Piece { size, scan: none }
 }
 
+// It unpacks no rows, so it takes far less time than reading the file does.
+pub fn serials(bytes: [u8]) -> List<u32> {
+  claim never panics
+  claim terminates
+  claim result == serials_in(bytes)
+
+  var found = List<u32>(), offset = 0
+  while offset < bytes.size {
+    invariant found.size <= offset <= bytes.size
+    invariant found + serials_in(bytes[offset..]) == serials_in(bytes)
+
+    if checked_header(bytes[offset..]) is some(header) {
+      found.push(header.serial)
+      offset += header.size
+    } else {
+      offset += 1
+    }
+  }
+
+  found
+}
+
 // Returns the record at the start of the bytes, or none if there isn't an undamaged one.
 fn unpack(bytes: [u8]) -> Piece? {
   claim never panics
@@ -110,6 +142,18 @@ fn unpack(bytes: [u8]) -> Piece? {
       and piece.scan is some(scan)
       and is_scan_of(scan, bytes[..piece.size])
   }
+
+  Header { serial, questions, choices, length, row_count, size } = try checked_header(bytes)
+  rows = unpack_rows(bytes[header_bytes..size - crc_bytes], row_count, choices) catch _ {
+    panic("the record's size was worked out from its rows")
+  }
+
+  Piece { size, scan: Scan { serial, questions, choices, length, rows } }
+}
+
+// Returns none unless the bytes begin with a whole, undamaged record.
+fn checked_header(bytes: [u8]) -> Header? {
+  claim (result is not none) == starts_with_record(bytes)
 
   if not bytes.starts_with(magic) { return none }
   serial = try bytes.be32(4)
@@ -123,11 +167,7 @@ fn unpack(bytes: [u8]) -> Piece? {
   stored_crc = try bytes.be32(crc_at)
   if stored_crc != crc.crc32(0, bytes[..crc_at]) { return none }
 
-  rows = unpack_rows(bytes[header_bytes..crc_at], row_count, choices) catch _ {
-    panic("the record's size was worked out from its rows")
-  }
-
-  Piece { size: crc_at + crc_bytes, scan: Scan { serial, questions, choices, length, rows } }
+  Header { serial, questions, choices, length, row_count, size: crc_at + crc_bytes }
 }
 
 fn unpack_rows(packed: [u8], count: Size, choices: ChoiceCount) -> List<Row> {

@@ -83,3 +83,13 @@ test "a flipped bit or a cut loses only its own record" {
     }
   }
 }
+
+test "the serials are those of the whole records, in order" (batch: List<(AnyScan, Bool)>) {
+  var file = List<u8>(), expected = List<u32>()
+  for (sample, is_damaged) in batch {
+    file.append(Legacy.pack(sample.scan()))
+    if is_damaged { file[file.size - 1] ^= 1 } else { expected.push(sample.serial) }
+  }
+
+  expect serials(file) == expected
+}
