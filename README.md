@@ -14,10 +14,15 @@ Building needs a C compiler. Keep the folder sheetscan.foreign beside the progra
     tmp/sheetscan read tmp/scans.omr tmp/results
 
 `pack` turns a text listing into records with the old C packer. `read` makes a new folder, whole or
-not at all, and prints totals. It exits with 0, or with 1 if the results are written but some bytes
-were damaged or the readers' raw values differ, or with 2 if it couldn't run. 101 means that the C
-code's process died, or that the results were saved but the totals couldn't be printed. 100,000
-sheets of 100 questions take about 10 seconds and 200 MB, or 500 MB if they all go to review.
+not at all, and prints totals. 100,000 sheets of 100 questions take about 10 seconds and 200 MB,
+or 500 MB if they all go to review.
+
+| Exit code | Means |
+|-|-|
+| 0 | The results are saved, and the batch has none of the faults below. |
+| 1 | The results are saved, but some bytes were damaged, the readers' raw values differ, or a serial is repeated. |
+| 2 | It couldn't run. |
+| 101 | The C code's process died, or the results were saved but the totals couldn't be printed. |
 
 | File | Has a line for | With |
 |-|-|-|
@@ -47,6 +52,7 @@ The demo's review.csv:
 | `may_be_shifted` | The sheet's first or last row is missing, so nothing shows that its form was printed in place. Check on the paper which row was lost. |
 | `wrong_length`, `no_timing_marks`, `stray_timing_mark` | The sheet doesn't fit its form, so none of it is read. |
 | `raw_values_differ` | The readers unpacked the record differently, so neither is trusted. |
+| `repeated_serial` | Another record in the file has this serial, so every question of each is in review. It may be a second scan, or two candidates with one serial. Damaged bytes have no serial. |
 | `damaged_record` | These bytes aren't a record. Look for the sheets that are absent, and scan them again. |
 
 ## Limits

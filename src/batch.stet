@@ -15,12 +15,18 @@ pub spec fn damaged_bytes_in(bytes: [u8]) -> Int {
   bytes.size - records_in(bytes).sum(record => record.size)
 }
 
+// How many records in that part of the file have a serial that's on more than one in the whole.
+spec fn repeats_in(scans: [u8], part: [u8]) -> Int {
+  serials_in(part).count(serial => serials_in(scans).count_of(serial) > 1)
+}
+
 // Whether the totals count all that's in the file before `rest`.
 pub spec fn accounts_for(totals: Totals, scans: [u8], rest: [u8]) -> Bool {
   totals.sheets == records_in(scans).size - records_in(rest).size
     and totals.accepted + totals.to_review == questions_in(scans) - questions_in(rest)
     and totals.damaged <= damaged_bytes_in(scans) - damaged_bytes_in(rest)
     and (totals.damaged == 0) == (damaged_bytes_in(scans) == damaged_bytes_in(rest))
+    and totals.repeated == repeats_in(scans, scans) - repeats_in(scans, rest)
 }
 
 spec fn accepts_no_repeat(results: Report, scans: [u8]) -> Bool {
@@ -55,20 +61,41 @@ fn read_batch<E>(scans: [u8], add_answers: fn([u8]) fails E) -> Report {
   // **No answer is accepted for a serial that's on more than one record.**
   claim if succeeds { accepts_no_repeat(result, scans) }
 
+  repeated = repeated_among(records.serials(scans))
   var results = Report.new(), offset = 0
   add_answers(results.take_answers())
   while offset < scans.size {
     invariant 0 <= offset <= scans.size and accounts_for(results.totals, scans, scans[offset..])
+    invariant accepts_no_repeat(results, scans)
 
-    offset += add_piece(edit results, scans, offset)
+    offset += add_piece(edit results, scans, offset, repeated)
     add_answers(results.take_answers())
   }
 
   results
 }
 
+// Returns the serials that are there more than once.
+fn repeated_among(serials: [u32]) -> Set<u32> {
+  claim every serial: u32 { result.has(serial) == (serials.count_of(serial) > 1) }
+
+  var seen = Set<u32>(), repeated = Set<u32>()
+  for at, serial in serials {
+    invariant every other: u32 { seen.has(other) == (serials[..at].count_of(other) > 0) }
+    invariant every other: u32 { repeated.has(other) == (serials[..at].count_of(other) > 1) }
+
+    if not seen.add(serial) { repeated.add(serial) }
+  }
+
+  repeated
+}
+
 // Reports the record or the damage that starts at `offset`, and returns its size.
-fn add_piece(edit results: Report, scans: [u8], offset: Size) -> Size {
+fn add_piece(edit results: Report, scans: [u8], offset: Size, repeated: Set<u32>) -> Size {
+  proved require every serial: u32 {
+    repeated.has(serial) == (serials_in(scans).count_of(serial) > 1)
+  }
+
   // Both readers were given the bytes of this record, and it's their readings that are reported.
   claim before Report.add_sheet(_, at, size, scan, comparison) {
     at == offset
@@ -76,7 +103,7 @@ fn add_piece(edit results: Report, scans: [u8], offset: Size) -> Size {
       and records.is_scan_of(scan, scans[offset..offset + size])
       and last Legacy.read(record) returned previous
       and record == scans[offset..offset + size]
-      and comparison == review.compare(scan, previous)
+      and comparison == review.compare(scan, previous, serials_in(scans).count_of(scan.serial) > 1)
   }
 
   claim 0 < result <= scans.size - offset
@@ -84,10 +111,19 @@ fn add_piece(edit results: Report, scans: [u8], offset: Size) -> Size {
     accounts_for(results.totals, scans, scans[offset + result..])
   }
 
+  claim if accepts_no_repeat(old results, scans) { accepts_no_repeat(results, scans) }
+
   piece = records.first_piece(scans[offset..])
   if piece.scan is some(scan) {
+    spec rest = scans[offset + piece.size..]
+    prove serials_in(scans[offset..]) == [scan.serial] + serials_in(rest)
+    prove questions_in(scans[offset..]) == scan.questions + questions_in(rest)
+    prove repeats_in(scans, scans[offset..])
+      == Int(repeated.has(scan.serial)) + repeats_in(scans, rest)
+
     previous = Legacy.read(scans[offset..offset + piece.size])
-    results.add_sheet(offset, piece.size, scan, review.compare(scan, previous))
+    comparison = review.compare(scan, previous, repeated.has(scan.serial))
+    results.add_sheet(offset, piece.size, scan, comparison)
   } else {
     results.add_damage(offset, piece.size)
   }

@@ -6,6 +6,7 @@ import io
 import ./batch
 import ./legacy { Legacy }
 import ./listing { InvalidLine }
+import ./records
 
 // Reads packed answer sheet scans.
 type Command =
@@ -14,14 +15,24 @@ type Command =
 
 Command is cli.Cli
 
-// Doubtful answers are routine, but damage or a raw value that differs is a fault to look into.
+spec fn all_differ(serials: [Int]) -> Bool {
+  every serial in serials { serials.count_of(serial) == 1 }
+}
+
+// Doubtful answers are routine, but damage, a raw value that differs or a repeated serial is a
+// fault to look into.
 fn read_scans(scans: Path, folder: Path) -> u8 {
-  // It exits with 0 exactly when every byte of the file is in a record, and no raw values differ.
+  // It exits with 0 exactly when every byte of the file is in a record, no raw values differ and
+  // no two records have the same serial.
   claim if succeeds {
     any io.read(path, _) returned bytes {
       path == scans and any batch.save_results(given, _) returned saved {
         given == bytes
-          and result == Int(batch.damaged_bytes_in(bytes) > 0 or saved.raw_mismatches > 0)
+          and result == Int(
+            batch.damaged_bytes_in(bytes) > 0
+              or saved.raw_mismatches > 0
+              or not all_differ(records.serials_in(bytes))
+          )
       }
     }
   }
@@ -32,8 +43,9 @@ fn read_scans(scans: Path, folder: Path) -> u8 {
   Console.print("answers to review: {totals.to_review}, of which changed: {totals.changed}")
   Console.print("sheets whose raw values differ: {totals.raw_mismatches}")
   Console.print("runs of damaged bytes: {totals.damaged}")
+  Console.print("sheets with a repeated serial: {totals.repeated}")
 
-  if totals.raw_mismatches > 0 or totals.damaged > 0 { 1 } else { 0 }
+  if totals.raw_mismatches > 0 or totals.damaged > 0 or totals.repeated > 0 { 1 } else { 0 }
 }
 
 // Nothing is printed unless the whole listing is valid.

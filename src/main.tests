@@ -44,6 +44,7 @@ test "read writes the three tables, and prints totals" with scenarios {
       answers to review: 2, of which changed: 2
       sheets whose raw values differ: 0
       runs of damaged bytes: 0
+      sheets with a repeated serial: 0
 
       """
     expect run_command("read scans out") == CommandResult { stdout }
@@ -55,21 +56,34 @@ test "read writes the three tables, and prints totals" with scenarios {
   })
 }
 
-test "every cell and total is the plain model's" (forms: [model.Form; 5]) with scenarios {
+fn expect_model(forms: [model.Form]) {
   with_tool(() => {
     var file = List<u8>(), expected = model.Results {}
     for form in forms {
       record = Legacy.pack(form.scan())
-      expected.add(form, file.size, record.size)
+      expected.add(form, forms, file.size, record.size)
       file.append(record)
     }
 
     write_file("scans", file)
-    expect run_command("read scans out") == CommandResult { stdout: expected.totals() }
+    expect run_command("read scans out") == CommandResult {
+      exit_code: if expected.repeated == 0 { 0 } else { 1 },
+      stdout: expected.totals(),
+    }
+
     expect table_lines("out/answers.csv") == expected.answers
     expect table_lines("out/review.csv") == expected.queue
     expect table_lines("out/sheets.csv") == expected.sheets
   })
+}
+
+test "every cell and total is the plain model's" (forms: [model.Form; 5]) with scenarios {
+  expect_model(forms)
+}
+
+test "it agrees with the model when five sheets share four serials" (forms: [model.Form; 5])
+    with scenarios {
+  expect_model(forms.map(form => model.Form { ..form, serial: form.serial % 4 }))
 }
 
 test "an empty file is a batch with no sheets" with scenarios {
@@ -133,8 +147,11 @@ test "each run of damage is counted, and each sheet whose raw values differ" wit
     write_file("scans", file)
     outcome = run_command("read scans out")
     expect outcome.exit_code == 1
-    expect outcome.stdout.lines()[3..]
-      == ["sheets whose raw values differ: {count}", "runs of damaged bytes: {runs}"]
+    expect outcome.stdout.lines()[3..] == [
+      "sheets whose raw values differ: {count}",
+      "runs of damaged bytes: {runs}",
+      "sheets with a repeated serial: 0",
+    ]
   })
 }
 
@@ -164,6 +181,61 @@ test "one serial never gets two sets of accepted answers" with scenarios {
       "2,8,29,29,upright,same,0,7,47,0,0",
       "3,7,58,29,upright,same,0,4,51,0,3",
     ]
+  })
+}
+
+test "every record of a serial is counted, even if they're identical" with scenarios {
+  with_tool(() => {
+    var torn = samples.without_row(samples.seven_abc(), 1)
+    torn.rows[0].bubbles = [52, 5, 5]
+    torn.rows[1].bubbles = [6, 4, 58]
+    write_scans([torn, samples.seven_abc(), samples.seven_abc(), samples.eight_cab()])
+    stdout = """
+      sheets read: 4
+      answers accepted: 3
+      answers to review: 9, of which changed: 1
+      sheets whose raw values differ: 0
+      runs of damaged bytes: 0
+      sheets with a repeated serial: 3
+
+      """
+    expect run_command("read scans out") == CommandResult { exit_code: 1, stdout }
+    expect table_lines("out/review.csv")[1] == "1,7,2,missing_row repeated_serial,,C,,"
+  })
+}
+
+test "a serial is repeated even by a refused record of another form, whose raw values differ"
+    with scenarios {
+  with_tool(() => {
+    serial = each(0, u32.max_value())
+    write_scans([Scan { ..samples.upright([[45, 2]]), serial, length: 0 }, abc(serial)])
+
+    // The old reader refuses the first record, or finds another serial in it.
+    Legacy.read.answer_next(if each(true, false) { Legacy.read(Legacy.pack(abc())) } else { none })
+    expect run_command("read scans out").stdout.lines()[5] == "sheets with a repeated serial: 2"
+    expect table_lines("out/review.csv") == [
+      "1,{serial},1,raw_values_differ wrong_length repeated_serial,,,,",
+      "2,{serial},1,repeated_serial,A,A,45 2 14,C",
+      "2,{serial},2,repeated_serial,B,B,2 45 3,",
+      "2,{serial},3,repeated_serial,C,C,3 2 45,",
+    ]
+  })
+}
+
+test "a fresh scan of a damaged record isn't a repeat" with scenarios {
+  with_tool(() => {
+    seven = Legacy.pack(samples.seven_abc())
+    write_file("scans", concat([seven[..13], Legacy.pack(samples.eight_cab()), seven]))
+    stdout = """
+      sheets read: 2
+      answers accepted: 6
+      answers to review: 0, of which changed: 0
+      sheets whose raw values differ: 0
+      runs of damaged bytes: 1
+      sheets with a repeated serial: 0
+
+      """
+    expect run_command("read scans out") == CommandResult { exit_code: 1, stdout }
   })
 }
 

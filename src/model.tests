@@ -104,10 +104,18 @@ fn Levels.find(self, bubbles: [Darkness], old_answer: Str) -> Finding {
   Finding { reasons, answer: answer_of(marked), darkness, erased }
 }
 
-// Each table's lines, without its header.
-pub data Results { answers: List<Text> = [], queue: List<Text> = [], sheets: List<Text> = [] }
+// Each table's lines, without its header, and how many sheets share a serial.
+pub data Results {
+  answers: List<Text> = [],
+  queue: List<Text> = [],
+  sheets: List<Text> = [],
+  repeated: Size = 0,
+}
 
-pub fn Results.add(edit self, form: Form, offset: Size, size: Size) {
+pub fn Results.add(edit self, form: Form, batch: [Form], offset: Size, size: Size) {
+  is_repeated = batch.count(other => other.serial == form.serial) >= 2
+  if is_repeated { @repeated += 1 }
+
   sheet = form.scan()
   record = "{@sheets.size + 1},{form.serial}"
   (state, levels): (Text, Levels?) = match form.fate {
@@ -132,6 +140,7 @@ pub fn Results.add(edit self, form: Form, offset: Size, size: Size) {
     }
 
     if found.answer != "" and lost_an_end { found.reasons.insert(0, "may_be_shifted") }
+    if is_repeated { found.reasons.push("repeated_serial") }
 
     evidence = "{found.answer},{old_answer},{found.darkness},{found.erased}"
     if found.reasons.is_empty() {
@@ -157,6 +166,7 @@ pub fn Results.totals(self) -> Text {
     answers to review: {@queue.size}, of which changed: {changes(@queue)}
     sheets whose raw values differ: 0
     runs of damaged bytes: 0
+    sheets with a repeated serial: {@repeated}
 
     """
 }

@@ -25,7 +25,8 @@ pub data Totals {
   to_review: Size = 0,
   changed: Size = 0,
   raw_mismatches: Size = 0,
-  damaged: Size = 0,  // runs of damage, each of which may have swallowed several records
+  damaged: Size = 0,   // runs of damage, each of which may have swallowed several records
+  repeated: Size = 0,  // records whose serial is on another record too
 }
 
 // No cell holds text from the input, so none can be taken for a spreadsheet's formula.
@@ -102,6 +103,13 @@ pub fn Report.add_sheet(edit self, offset: Size, size: Size, scan: Scan, compari
       )
     }
 
+  // A serial gains an accepted answer only from a verdict of its own.
+  claim every other: Int {
+    if accepts_any(@answers.lines, other) and not accepts_any(old @answers.lines, other) {
+      other == scan.serial and any verdict in comparison.verdicts { verdict.reasons.size == 0 }
+    }
+  }
+
   // Each that has any reasons gets a line in the queue, which gives them.
   claim (old @queue.lines).is_prefix_of(@queue.lines)
     and @queue.lines.size == old @queue.lines.size + queued.size
@@ -123,6 +131,7 @@ pub fn Report.add_sheet(edit self, offset: Size, size: Size, scan: Scan, compari
   claim @totals.changed
     == old @totals.changed + comparison.verdicts.count(verdict => verdict.reasons.has(:changed))
   claim @totals.raw_mismatches == old @totals.raw_mismatches + Int(not comparison.raw_values_match)
+  claim @totals.repeated == old @totals.repeated + Int(comparison.is_repeated)
 
   record = @next_record()
   serial = "{scan.serial}"
@@ -194,6 +203,7 @@ pub fn Report.add_sheet(edit self, offset: Size, size: Size, scan: Scan, compari
   @totals.to_review += to_review
   @totals.changed += changed
   if not comparison.raw_values_match { @totals.raw_mismatches += 1 }
+  if comparison.is_repeated { @totals.repeated += 1 }
 }
 
 fn answer_line(
@@ -255,5 +265,6 @@ fn reason_name(reason: Reason) -> Text {
     :may_be_shifted => "may_be_shifted"
     :doubtful(doubt) => doubt.name
     :changed => "changed"
+    :repeated_serial => "repeated_serial"
   }
 }

@@ -3,7 +3,12 @@ import ./samples
 
 fn Report.add_compared(edit self, offset: Size, scan: Scan) {
   record = Legacy.pack(scan)
-  @add_sheet(offset, record.size, scan, review.compare(scan, Legacy.read(record)))
+  @add_sheet(
+    offset,
+    record.size,
+    scan,
+    review.compare(scan, Legacy.read(record), is_repeated: false),
+  )
 }
 
 fn mixed_batch() -> Report {
@@ -13,7 +18,7 @@ fn mixed_batch() -> Report {
   report.add_damage(37, 5)
 
   short = Scan { ..samples.upright([[45, 2]]), serial: 7, length: 0 }
-  report.add_sheet(42, 21, short, review.compare(short, none))
+  report.add_sheet(42, 21, short, review.compare(short, none, is_repeated: false))
   report
 }
 

@@ -53,6 +53,7 @@ spec fn reason_word(reason: Reason) -> Text {
     :refused(:no_timing_marks) => "no_timing_marks"
     :refused(:stray_timing_mark) => "stray_timing_mark"
     :raw_values_differ => "raw_values_differ"
+    :repeated_serial => "repeated_serial"
   }
 }
 

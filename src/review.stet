@@ -12,6 +12,7 @@ pub type Reason =
   | may_be_shifted
   | doubtful(Doubt)
   | changed
+  | repeated_serial
 
 // An answer is none if that reader has none that can be used.
 pub type Verdict {
@@ -33,10 +34,21 @@ pub fn Verdict.accepted(self) -> Answer? {
 }
 
 // There's a verdict for each question.
-pub data Comparison { reading: Reading, raw_values_match: Bool, verdicts: List<Verdict> }
+pub data Comparison {
+  reading: Reading,
+  raw_values_match: Bool,
+  is_repeated: Bool,
+  verdicts: List<Verdict>,
+}
 
 // Whether the reason is true of this question. `old_answer` is none if the raw values differ.
-spec fn applies(reason: Reason, reading: Reading, question: Size, old_answer: Answer?) -> Bool {
+spec fn applies(
+  reason: Reason,
+  reading: Reading,
+  question: Size,
+  old_answer: Answer?,
+  is_repeated: Bool,
+) -> Bool {
   judgment = reading.response(question)?.judgment
   match reason {
     :raw_values_differ => old_answer is none
@@ -47,11 +59,13 @@ spec fn applies(reason: Reason, reading: Reading, question: Size, old_answer: An
       and (sheet.responses[0] is none or sheet.responses[sheet.responses.size - 1] is none)
     :doubtful(doubt) => judgment is some(ours) and ours.doubt == doubt
     :changed => judgment is some(ours) and old_answer is some(theirs) and ours.answer != theirs
+    :repeated_serial => is_repeated
   }
 }
 
-// `previous` is none if the old reader refused the record.
-pub fn compare(scan: Scan, previous: OldReading?) -> Comparison uses nothing {
+// `previous` is none if the old reader refused the record. `is_repeated` is whether another record
+// in the file has its serial.
+pub fn compare(scan: Scan, previous: OldReading?, is_repeated: Bool) -> Comparison uses nothing {
   // However odd a sheet is, it can't stop the rest of the batch from being read.
   claim never panics
   claim terminates
@@ -59,6 +73,7 @@ pub fn compare(scan: Scan, previous: OldReading?) -> Comparison uses nothing {
   claim result.verdicts.size == scan.questions
   claim result.reading == reader.read_sheet(scan)
   claim result.raw_values_match == (previous is some(theirs) and theirs.scan == scan)
+  claim result.is_repeated == is_repeated
 
   // A verdict shows each reader's own answer to that question.
   claim every question, verdict in result.verdicts {
@@ -74,16 +89,17 @@ pub fn compare(scan: Scan, previous: OldReading?) -> Comparison uses nothing {
   claim every question, verdict in result.verdicts {
     every reason: Reason {
       verdict.reasons.count_of(reason)
-        == Int(applies(reason, result.reading, question, verdict.old_answer))
+        == Int(applies(reason, result.reading, question, verdict.old_answer, is_repeated))
     }
   }
 
   // An answer stands exactly when the readers agree on it and on every raw value, the new one has
-  // no doubt, and the sheet has its first and last rows.
+  // no doubt, and the sheet has its first and last rows and a serial of its own.
   claim every question, verdict in result.verdicts {
     (verdict.accepted() is not none)
       == (previous is some(theirs)
         and theirs.scan == scan
+        and not is_repeated
         and result.reading.response(0) is not none
         and result.reading.response(scan.questions - 1) is not none
         and result.reading.response(question) is some(response)
@@ -111,14 +127,14 @@ pub fn compare(scan: Scan, previous: OldReading?) -> Comparison uses nothing {
   // Answers that came from other raw values may not even be for the same questions.
   comparable = if previous?.scan == scan { previous } else { none }
   verdicts = List.filled_by(scan.questions, question => {
-    decide(reading, question, comparable.map(theirs => theirs.answers[question]))
+    decide(reading, question, comparable.map(theirs => theirs.answers[question]), is_repeated)
   })
 
-  Comparison { reading, raw_values_match: comparable is not none, verdicts }
+  Comparison { reading, raw_values_match: comparable is not none, is_repeated, verdicts }
 }
 
 // `old_answer` is none if the raw values differ.
-fn decide(reading: Reading, question: Size, old_answer: Answer?) -> Verdict {
+fn decide(reading: Reading, question: Size, old_answer: Answer?, is_repeated: Bool) -> Verdict {
   var reasons = List<Reason>()
   if old_answer is none { reasons.push(:raw_values_differ) }
 
@@ -136,7 +152,23 @@ fn decide(reading: Reading, question: Size, old_answer: Answer?) -> Verdict {
     if old_answer is some(answer) and answer != found.answer { reasons.push(:changed) }
   }
 
+  if is_repeated { reasons.push(:repeated_serial) }
+
   Verdict { new_answer: judgment?.answer, old_answer, reasons }
+}
+
+// **Another sheet never changes how marks are read.** It only adds a reason, after any others.
+pub proof fn a_repeat_only_adds_its_reason(scan: Scan, previous: OldReading?) {
+  claim if compare(scan, previous, false) returns alone
+      and compare(scan, previous, true) returns repeat {
+    repeat.reading == alone.reading
+      and repeat.raw_values_match == alone.raw_values_match
+      and every question, verdict in alone.verdicts {
+        repeat.verdicts[question].new_answer == verdict.new_answer
+          and repeat.verdicts[question].old_answer == verdict.old_answer
+          and repeat.verdicts[question].reasons == verdict.reasons + [:repeated_serial]
+      }
+  }
 }
 
 // **No accepted answer is another question's,** whichever rows were lost and wherever the form was
@@ -144,6 +176,7 @@ fn decide(reading: Reading, question: Size, old_answer: Answer?) -> Verdict {
 pub proof fn no_shifted_answer_is_accepted(
   scan: Scan,
   previous: OldReading?,
+  is_repeated: Bool,
   feed: Feed,
   drop: Int,
   truth: [Int],
@@ -153,7 +186,7 @@ pub proof fn no_shifted_answer_is_accepted(
   // A form that's a centimetre too high has the very timing marks of a good one, fed the other way.
   require not -116 <= drop <= -84
 
-  claim if compare(scan, previous) returns comparison {
+  claim if compare(scan, previous, is_repeated) returns comparison {
     every question, verdict in comparison.verdicts {
       if verdict.accepted() is not none {
         comparison.reading.response(question) is some(response) and any at, row in scan.rows {
@@ -163,7 +196,7 @@ pub proof fn no_shifted_answer_is_accepted(
     }
   }
 
-  if compare(scan, previous) returns comparison
+  if compare(scan, previous, is_repeated) returns comparison
       and comparison.reading is :judged(sheet)
       and sheet.has_both_end_rows() {
     timing.end_rows_fix_the_form(scan, feed, drop, truth, sheet.feed)

@@ -6,12 +6,16 @@ fn old_reading(scan: Scan) -> OldReading {
   Legacy.read(Legacy.pack(scan)) else panic("it was just packed")
 }
 
+fn compare_alone(scan: Scan, previous: OldReading?) -> Comparison {
+  compare(scan, previous, is_repeated: false)
+}
+
 fn reasons(scan: Scan) -> List<List<Reason>> {
-  compare(scan, old_reading(scan)).verdicts.map(verdict => verdict.reasons)
+  compare_alone(scan, old_reading(scan)).verdicts.map(verdict => verdict.reasons)
 }
 
 fn accepted(scan: Scan) -> List<Answer?> {
-  compare(scan, old_reading(scan)).verdicts.map(verdict => verdict.accepted())
+  compare_alone(scan, old_reading(scan)).verdicts.map(verdict => verdict.accepted())
 }
 
 // A sheet whose answers are A, B, B and C.
@@ -20,21 +24,21 @@ fn marked(darkness: Darkness) -> Scan {
 }
 
 test "answers that both readers agree on stand" {
-  comparison = compare(marked(45), old_reading(marked(45)))
+  comparison = compare_alone(marked(45), old_reading(marked(45)))
   expect comparison.raw_values_match
   expect comparison.verdicts.map(verdict => verdict.accepted())
     == [:single(0), :single(1), :single(1), :single(2)]
 }
 
 test "light marks that the old reader missed are proposed, and go to review" {
-  verdict = compare(marked(22), old_reading(marked(22))).verdicts[0]
+  verdict = compare_alone(marked(22), old_reading(marked(22))).verdicts[0]
   expect verdict == Verdict { new_answer: :single(0), old_answer: :blank, reasons: [:changed] }
   expect verdict.accepted() is none
 }
 
 test "an erasure that the old reader took for a second mark goes to review" {
   scan = samples.upright([[62, 10, 10], [10, 62, 10], [29, 10, 62]])
-  expect compare(scan, old_reading(scan)).verdicts[2]
+  expect compare_alone(scan, old_reading(scan)).verdicts[2]
     == Verdict { new_answer: :single(2), old_answer: :multiple, reasons: [:changed] }
 }
 
@@ -62,7 +66,8 @@ test "a doubt doesn't hide a change, or that the raw values differ" {
   var scan = marked(62)
   scan.rows[0].bubbles[1] = 30
   expect reasons(scan)[0] == [:doubtful(:unclear_mark), :changed]
-  expect compare(scan, none).verdicts[0].reasons == [:raw_values_differ, :doubtful(:unclear_mark)]
+  expect compare_alone(scan, none).verdicts[0].reasons
+    == [:raw_values_differ, :doubtful(:unclear_mark)]
 }
 
 test "what the old reader shifted or read backward goes to review" {
@@ -80,7 +85,7 @@ test "a form that's printed a row too high, and loses its first row, has no answ
 test "a sheet without its last row has its answers proposed, but they may be shifted" {
   scan = samples.without_row(marked(45), 3)
   expect reasons(scan) == [[:may_be_shifted], [:may_be_shifted], [:may_be_shifted], [:missing_row]]
-  expect compare(scan, old_reading(scan)).verdicts.map(verdict => verdict.new_answer)
+  expect compare_alone(scan, old_reading(scan)).verdicts.map(verdict => verdict.new_answer)
     == [:single(0), :single(1), :single(1), none]
 }
 
@@ -98,7 +103,8 @@ test "one raw value that differs sends the whole sheet to review" {
     else => misread.questions = 1
   }
 
-  comparison = compare(marked(45), if each(true, false) { old_reading(misread) } else { none })
+  comparison =
+    compare_alone(marked(45), if each(true, false) { old_reading(misread) } else { none })
   expect not comparison.raw_values_match
   expect comparison.verdicts.all(verdict => verdict.reasons == [:raw_values_differ])
 }
