@@ -86,11 +86,11 @@ test "it agrees with the model when five sheets share four serials" (forms: [mod
   expect_model(forms.map(form => model.Form { ..form, serial: form.serial % 4 }))
 }
 
-test "an empty file is a batch with no sheets" with scenarios {
+test "an empty file is refused, and makes no folder" with scenarios {
   with_tool(() => {
     write_scans([])
-    expect run_command("read scans out").exit_code == 0
-    expect table_lines("out/answers.csv") == []
+    expect run_command("read scans out") == refusal("the file of scans is empty")
+    expect not io.exists("out")
   })
 }
 
