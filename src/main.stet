@@ -37,6 +37,11 @@ fn read_scans(scans: Path, folder: Path) -> u8 {
     }
   }
 
+  // **A run that read no sheet never looks complete.**
+  claim if succeeds and result == 0 {
+    any io.read(path, _) returned bytes { path == scans and records.records_in(bytes).size > 0 }
+  }
+
   totals = batch.save_results(io.read(scans), folder)
   Console.print("sheets read: {totals.sheets}")
   Console.print("answers accepted: {totals.accepted}")
