@@ -21,7 +21,7 @@ or 500 MB if they all go to review.
 |-|-|
 | 0 | The results are saved, and the batch has none of the faults below. |
 | 1 | The results are saved, but some bytes were damaged, the readers' raw values differ, or a serial is repeated. |
-| 2 | It couldn't run. |
+| 2 | It couldn't run, or the file of scans is empty. |
 | 101 | The C code's process died, or the results were saved but the totals couldn't be printed. |
 
 | File | Has a line for | With |

@@ -1,4 +1,5 @@
 // Reads a file of records with both readers, and saves the results.
+import error
 import file_trees
 import system
 import ./legacy { Legacy }
@@ -42,6 +43,8 @@ spec fn accepts_no_repeat(results: Report, scans: [u8]) -> Bool {
 pub fn save_results(scans: [u8], folder: Path) -> Totals {
   // **No record, question or damage is left out.**
   claim if succeeds { accounts_for(result, scans, []) }
+
+  if scans.is_empty() { fail error.other("the file of scans is empty") }
 
   var results = Report.new()
   options = system.TreeOptions { max_total_bytes: Size.largest(), mode: 0o666 }
