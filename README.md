@@ -11,16 +11,20 @@ Building needs a C compiler. Keep the folder sheetscan.foreign beside the progra
 
     stet build -o tmp/sheetscan
     tmp/sheetscan pack demo/batch.txt > tmp/scans.omr
-    tmp/sheetscan read tmp/scans.omr tmp/results
+    tmp/sheetscan read tmp/scans.omr tmp/results --expect 4
 
 `pack` turns a text listing into records with the old C packer. `read` makes a new folder, whole or
 not at all, and prints totals. 100,000 sheets of 100 questions take about 10 seconds and 200 MB,
 or 500 MB if they all go to review.
 
+A file has no count of its records, so one that's cut exactly between two looks complete. To catch
+that, add `--expect N`, where N is how many sheets were fed, from 1 up. It never changes the saved
+files.
+
 | Exit code | Means |
 |-|-|
 | 0 | The results are saved, and the batch has none of the faults below. |
-| 1 | The results are saved, but some bytes were damaged, the readers' raw values differ, or a serial is repeated. |
+| 1 | The results are saved, but some bytes were damaged, the readers' raw values differ, a serial is repeated, or the number of sheets read isn't the one expected. |
 | 2 | It couldn't run, or the file of scans is empty. |
 | 101 | The C code's process died, or the results were saved but the totals couldn't be printed. |
 

@@ -1,4 +1,4 @@
-// sheetscan read SCANS FOLDER
+// sheetscan read SCANS FOLDER [--expect N]
 // sheetscan pack LISTING > SCANS
 import cli
 import error
@@ -10,20 +10,28 @@ import ./records
 
 // Reads packed answer sheet scans.
 type Command =
-  | read(scans: cli.File, folder: cli.File)  // write answers and a review queue to a new folder
-  | pack(listing: cli.File)                  // print a text listing as records, with the old packer
+  // write answers and a review queue to a new folder
+  | read(scans: cli.File, folder: cli.File, Options)
+  | pack(listing: cli.File)  // print a text listing as records, with the old packer
+
+data Options {
+  expected: SheetCount?,  // exit with 1 unless exactly N sheets are read
+}
+
+type SheetCount = Int where it >= 1
 
 Command is cli.Cli
+Options is cli.Cli { expected as "--expect N" }
 
 spec fn all_differ(serials: [Int]) -> Bool {
   every serial in serials { serials.count_of(serial) == 1 }
 }
 
-// Doubtful answers are routine, but damage, a raw value that differs or a repeated serial is a
-// fault to look into.
-fn read_scans(scans: Path, folder: Path) -> u8 {
-  // It exits with 0 exactly when every byte of the file is in a record, no raw values differ and
-  // no two records have the same serial.
+// Doubtful answers are routine, but damage, a raw value that differs, a repeated serial or the
+// wrong number of sheets is a fault to look into.
+fn read_scans(scans: Path, folder: Path, expected: SheetCount?) -> u8 {
+  // It exits with 0 exactly when every byte of the file is in a record, no raw values differ, no
+  // two records have the same serial, and there are as many as were expected.
   claim if succeeds {
     any io.read(path, _) returned bytes {
       path == scans and any batch.save_results(given, _) returned saved {
@@ -32,6 +40,7 @@ fn read_scans(scans: Path, folder: Path) -> u8 {
             batch.damaged_bytes_in(bytes) > 0
               or saved.raw_mismatches > 0
               or not all_differ(records.serials_in(bytes))
+              or (expected is some(count) and records.records_in(bytes).size != count)
           )
       }
     }
@@ -49,6 +58,10 @@ fn read_scans(scans: Path, folder: Path) -> u8 {
   Console.print("sheets whose raw values differ: {totals.raw_mismatches}")
   Console.print("runs of damaged bytes: {totals.damaged}")
   Console.print("sheets with a repeated serial: {totals.repeated}")
+  if expected is some(count) {
+    Console.print("sheets expected: {count}")
+    if totals.sheets != count { return 1 }
+  }
 
   if totals.raw_mismatches > 0 or totals.damaged > 0 or totals.repeated > 0 { 1 } else { 0 }
 }
@@ -62,9 +75,9 @@ fn pack(source: Path) -> u8 {
 }
 
 fn main() -> u8 {
-  command = cli.read<Command>("sheetscan") catch e { return cli.report(e) }
+  command = cli.read<Command>("sheetscan", reject_repeats: true) catch e { return cli.report(e) }
   match command {
-    :read(scans, folder) => read_scans(scans.path(), folder.path())
+    :read(scans, folder, options) => read_scans(scans.path(), folder.path(), options.expected)
     :pack(source) => pack(source.path())
   } catch e {
     match e {

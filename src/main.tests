@@ -201,6 +201,8 @@ test "every record of a serial is counted, even if they're identical" with scena
       """
     expect run_command("read scans out") == CommandResult { exit_code: 1, stdout }
     expect table_lines("out/review.csv")[1] == "1,7,2,missing_row repeated_serial,,C,,"
+    expect run_command("read scans counted --expect 4")
+      == CommandResult { exit_code: 1, stdout: "{stdout}sheets expected: 4\n" }
   })
 }
 
@@ -236,6 +238,57 @@ test "a fresh scan of a damaged record isn't a repeat" with scenarios {
 
       """
     expect run_command("read scans out") == CommandResult { exit_code: 1, stdout }
+  })
+}
+
+test "too few sheets or too many exit with 1, and the saved files are the same" with scenarios {
+  with_tool(() => {
+    fed = [samples.seven_abc(), samples.eight_cab(), samples.nine_bbc(), abc()]
+    count = each(1..=4)
+    write_scans(fed[..count])
+    stdout = """
+      sheets read: {count}
+      answers accepted: {3 * count}
+      answers to review: 0, of which changed: 0
+      sheets whose raw values differ: 0
+      runs of damaged bytes: 0
+      sheets with a repeated serial: 0
+
+      """
+    expect run_command("read scans plain") == CommandResult { stdout }
+    expect run_command("read scans out --expect 3") == CommandResult {
+      exit_code: if count == 3 { 0 } else { 1 },
+      stdout: "{stdout}sheets expected: 3\n",
+    }
+
+    for name in ["answers.csv", "review.csv", "sheets.csv"] {
+      expect read_file("out/{name}") is some(text) and read_file("plain/{name}") == text
+    }
+  })
+}
+
+test "the expected number of sheets never clears another fault" with scenarios {
+  with_tool(() => {
+    write_scans([abc(1), abc(2)])
+    match each(0..3) {
+      0 => write_scans([abc(1), abc(1)])
+      1 => write_file("scans", concat([Legacy.pack(abc(1)), "?", Legacy.pack(abc(2))]))
+      else => Legacy.read.answer_next(none)
+    }
+
+    outcome = run_command("read scans out --expect 2")
+    expect outcome.exit_code == 1 and outcome.stdout.starts_with("sheets read: 2\n")
+  })
+}
+
+test "--expect takes one whole number from 1 up" with scenarios {
+  with_tool(() => {
+    write_scans([abc()])
+    value = each("0", "-1", "1.5", "1.0", "1e0", "0x1", "one", "' 1'", "''", "", "2 --expect 1")
+    outcome = run_command("read scans out --expect {value}")
+    expect outcome.exit_code == 2 and outcome.stdout == "" and outcome.stderr.contains("--expect")
+    expect not io.exists("out")
+    expect run_command("read scans out --expect 1").exit_code == 0 and io.exists("out")
   })
 }
 

@@ -56,6 +56,10 @@ pub fn eight_cab() -> Scan {
   scanned(8, 375, [(193, [7, 8, 54]), (246, [58, 5, 8]), (281, [7, 52, 6])])
 }
 
+pub fn nine_bbc() -> Scan {
+  scanned(9, 382, [(204, [7, 56, 8]), (244, [9, 57, 9]), (286, [5, 4, 55])])
+}
+
 // Generated values that make any scan at all. A Scan's own `where` is too hard to meet by chance.
 pub data AnyScan {
   serial: u32,

@@ -18,3 +18,8 @@ code=0
 "$PROGRAM" read listing damaged > totals || code=$?
 test "$code" = 1
 grep -qx '1,,,damaged_record,,,,' damaged/review.csv
+
+# The limits on files go by the operands' places, which an option in front mustn't move.
+"$PROGRAM" read --expect 1 scans counted > totals
+grep -qx 'sheets expected: 1' totals
+diff -r results counted
