@@ -19,6 +19,50 @@ test "any scans can be listed" (batch: List<AnyScan>) {
   expect parse(samples.listing(scans)) == scans
 }
 
+table Ending | bytes: Str {
+  lf         | "\n"
+  cr_lf      | "\r\n"
+  cr         | "\r"
+}
+
+// What follows the words of a line: maybe a comment, its ending, and lines that say nothing.
+data Layout { has_comment: Bool, ending: Ending, fillers: List<(Bool, Ending)> }
+
+fn Layout.line(self, words: Str) -> Text {
+  var text = "{words}{if @has_comment { "# firm" } else { "" }}{@ending.bytes}"
+  for (is_comment, ending) in @fillers {
+    text += "{if is_comment { "# room 4" } else { " " }}{ending.bytes}"
+  }
+
+  text
+}
+
+test "no mix of endings and comments loses a line, or miscounts one" (
+  batch: List<AnyScan>,
+  layouts: [Layout; 5],
+) {
+  scans = batch.map(sample => sample.scan())
+  var text = "", lines = 0
+  for at, words in samples.listing(scans).lines() {
+    layout = layouts[at % layouts.size]
+    text += layout.line(words)
+    lines += 1 + layout.fillers.size
+  }
+
+  expect parse(text) == scans
+  expect parse("{text}sheet") fails InvalidLine { number: lines + 1, problem: :bad_sheet }
+}
+
+test "empty lines are counted, and only a CR and then an LF make one ending" {
+  first = each(Ending.all)
+  second = each(Ending.all)
+  line = if first == :cr and second == :lf { 2 } else { 3 }
+  expect parse("{first.bytes}{second.bytes}sheet") fails InvalidLine {
+    number: line,
+    problem: :bad_sheet,
+  }
+}
+
 test "a value that doesn't fit its field is refused, with its line" {
   cases: List<(Text, Problem)> = [
     ("sheet 1", :bad_sheet),
