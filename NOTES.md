@@ -37,4 +37,4 @@ None.
 - `read` refuses a folder that exists, so that it never replaces a queue that someone is working on.
 - `--expect` is refused if it's given twice, or with a number of 2^63 or more.
 - `pack` prints nothing unless the whole listing is valid. src/listing.stet gives its format.
-  Its lines end in LF or CR LF. A lone CR doesn't end a comment, so sheets after one are skipped.
+  LF, CR LF and a lone CR each end one line, in any mix, also for the line numbers in messages.

@@ -1,5 +1,6 @@
 // Reads scans that are written as text, for the packer. A sheet's line is followed by its rows,
-// each a timing mark's position and then its bubbles' darkness. `#` begins a comment.
+// each a timing mark's position and then its bubbles' darkness. `#` begins a comment. A line ends
+// with LF, CR LF or a lone CR.
 //
 //     sheet 1001 questions 2 choices 4 length 340
 //     200  3 45  2  4
@@ -22,16 +23,25 @@ pub data InvalidLine { number: Int, problem: Problem }
 
 // Calls `handle` with each sheet, in order.
 pub fn each_scan<E>(text: Str, handle: fn(Scan) fails E) {
-  var current: Scan? = none
-  for at, line in text.lines() {
-    words = line.cut('#').0.words().list()
-    if words.is_empty() { continue }
+  var current: Scan? = none, line_number = 0
 
-    if words[0] != "sheet" and edit current is some(sheet) {
-      add_row(edit sheet, words) catch problem { fail InvalidLine { number: at + 1, problem } }
-    } else {
-      if current is some(finished) { handle(finished) }
-      current = parse_sheet(words) catch problem { fail InvalidLine { number: at + 1, problem } }
+  // `lines` knows only LF and CR LF.
+  for part in text.lines() {
+    for line in part.split('\r') {
+      line_number += 1
+      words = line.cut('#').0.words().list()
+      if words.is_empty() { continue }
+
+      if words[0] != "sheet" and edit current is some(sheet) {
+        add_row(edit sheet, words) catch problem {
+          fail InvalidLine { number: line_number, problem }
+        }
+      } else {
+        if current is some(finished) { handle(finished) }
+        current = parse_sheet(words) catch problem {
+          fail InvalidLine { number: line_number, problem }
+        }
+      }
     }
   }
 
