@@ -105,3 +105,16 @@ assert totals.splitlines()[:3] == [
 
 # About 3% of the simulated rows have an erasure that's dark enough to doubt.
 assert doubted < 0.04 * agreed, (doubted, agreed)
+
+# The first sheet is fed again after the whole sitting, which changes only its own verdicts.
+with open("scans", "ab") as scans:
+    scans.write(sheets[0][0])
+again = subprocess.run([os.environ["PROGRAM"], "read", "scans", "again"], capture_output=True, text=True)
+assert (again.returncode, again.stdout.splitlines()[5:]) == (1, ["sheets with a repeated serial: 2"]), again
+
+answers = csv.DictReader(open("again/answers.csv"))
+for line in csv.DictReader(open("results/answers.csv")):
+    if line["record"] == "1":
+        line["answer"] = "review"
+    assert next(answers) == line, line
+assert [line["answer"] for line in answers] == ["review"] * len(sheets[0][1])
