@@ -14,8 +14,8 @@ Building needs a C compiler. Keep the folder sheetscan.foreign beside the progra
     tmp/sheetscan read tmp/scans.omr tmp/results --expect 4
 
 `pack` turns a text listing into records with the old C packer. `read` makes a new folder, whole or
-not at all, and prints totals. 100,000 sheets of 100 questions take about 10 seconds and 200 MB,
-or 500 MB if they all go to review.
+not at all, and prints totals. 100,000 sheets of 100 questions take about 10 seconds and 200 MB, or
+500 MB if they all go to review.
 
 A file has no count of its records, so one that's cut exactly between two looks complete. To catch
 that, add `--expect N`, where N is how many sheets were fed, from 1 up. It never changes the saved
@@ -91,7 +91,10 @@ exact words.
   times as dark, above the paper, as any other in its row, and at least 40% as dark as any on its
   sheet. An accepted blank has no bubble 6 or more above the paper, or over 10 above another.
 - **Review.** An answer is accepted exactly when it isn't in doubt, it's the old reader's too, the
-  readers have the same raw values for that record, and the sheet has its first and last rows.
+  readers have the same raw values for that record, the sheet has its first and last rows, and no
+  other record in the file has its serial.
+- **Serials.** No line of answers accepts one for a serial that's on two or more records. A repeat
+  changes neither how a sheet is read nor either reader's answers, and only adds a last reason.
 - **Reasons.** A question gets each reason that's true of it and no other, but just one fault of its
   sheet, `may_be_shifted` only if its own row was read, and just the first of the doubts
   `unknown_pencil`, `multiple_marks`, `unclear_mark`, `lone_erasure` and `uneven_paper`. It's
@@ -101,8 +104,10 @@ exact words.
   both readers' answers. The queue has just the lines in review, with their reasons, and the runs of
   damage. Each record and run of damage has one line of sheets.
 - **Totals.** The sheets read are the file's records, and the answers accepted and to review add up
-  to their questions. A `read` that saves its results chooses exit code 0 exactly when every byte is
-  in a record and the totals count no sheet whose raw values differ.
+  to their questions. The sheets with a repeated serial are all the records that share one.
+- **Exit code.** A `read` that saves its results chooses 0 exactly when every byte is in a record,
+  the totals count no sheet whose raw values differ, the records' serials all differ and, with
+  `--expect N`, there are N records. It never chooses 0 for a file with no record.
 - **Odd input** can't crash or hang the new reader as it unpacks, judges and compares a sheet.
 
 The proofs stop at the text of each table, and at the totals as numbers. They take the claims of
@@ -115,7 +120,8 @@ file or anything else. The command takes no answer key.
 **Checked on every record:** that the raw darkness values match the old reader's.
 
 **Only tested:**
-- The C code, the listing and `pack`.
+- The C code, the command line, the listing and `pack`.
+- That an empty file gets exit code 2, and no folder.
 - The tables' headers, the cells `darkness` and `erased`, and a sheet's cells from `state` to
   `pencil`.
 - The `offset` and `bytes` of a run of damage.
