@@ -2,7 +2,11 @@
 
 ## Open questions about the spec
 
-None.
+- Will anyone open final.csv or dropped.csv in a spreadsheet? They're taken to be for programs, so
+  `decided_by` has each name exactly as it was given. A spreadsheet would run one that starts with
+  `=` as a formula, and one that has a `;` looks like two. review.csv never holds a reviewer's text.
+- Should `settle` exit with 0 when the scans are nothing but damage, and that's dropped? It does,
+  since no line is left, though `read` never does for a file with no record. `--expect` catches it.
 
 ## Rules that must always hold
 
@@ -12,9 +16,16 @@ None.
    but never changes how its marks are read.
 4. A missing row never shifts later answers onto other questions.
 5. A doubtful answer goes to a person. An erasure is never taken over a darker mark.
-6. No sheet or question is dropped silently: each is answered, or is in the review queue.
-7. No answer is accepted from a record whose serial is on another record in the file.
-8. With `--expect N`, exit 0 means that exactly N sheets were read, all with different serials.
+6. No sheet or question is dropped silently: each is answered, is in the review queue, or is in a
+   record that a named reviewer dropped.
+7. No answer is accepted from a record whose serial is on another undropped record in the file.
+8. With `--expect N`, exit 0 means that exactly N sheets were read, or for `settle` are final, all
+   with different serials.
+9. Every final answer is either both readers' undoubted answer, or one that a named reviewer gave
+   for that very record and question, and that no decision contradicts.
+10. Each record is in exactly one of `settle`'s three tables, and no serial is final twice. Half a
+    sheet is never final.
+11. Reordering or repeating decisions, within or between files, never changes the results.
 
 ## Other rules
 
@@ -34,7 +45,19 @@ None.
 - Questions and records are numbered from 1. A run of damaged bytes takes one record number, however
   many sheets it held, and reading goes on at the next undamaged record.
 - Rows are placed by their positions, even if a record has them out of order.
-- `read` refuses a folder that exists, so that it never replaces a queue that someone is working on.
+- `read` and `settle` refuse a folder that exists, so that they never replace a queue that someone
+  is working on.
 - `--expect` is refused if it's given twice, or with a number of 2^63 or more.
 - `pack` prints nothing unless the whole listing is valid. src/listing.stet gives its format.
   LF, CR LF and a lone CR each end one line, in any mix, also for the line numbers in messages.
+- A file of decisions has commas between its cells, and its header's names are in lower case. One
+  with only a header is allowed. An empty file, a stray or unclosed quote and a lone CR are refused.
+- A line's missing cells count as empty. A decision with text beyond the header's last column is
+  refused, since an unquoted comma may have moved its cells.
+- `record`, `sheet` and `question` are plain digits, and `007` is 7. A reviewer's name has to be
+  UTF-8, and names that differ in case are different reviewers. Any white space counts as a space.
+- An answer for a dropped record is checked like any other, before it's set aside.
+- A refusal names one bad line, which may not be the first. `line N` is the line of the file on which
+  that row starts, counting the header, blank lines and line breaks inside quotes.
+- A question can be `disputed` while its serial is still repeated, and by one reviewer alone. The
+  dispute lasts until one of the differing decisions is taken out of the files.
