@@ -1,0 +1,91 @@
+const heading = "record,sheet,question,decision,reviewer"
+
+fn at_line(line: Size) -> Origin { Origin { file: Frozen.of("one.csv"), line } }
+
+fn expect_refusal(contents: [u8], line: Size, expected: Problem) {
+  _ = parse("one.csv", contents) catch e {
+    expect e == InvalidDecision { origin: at_line(line), problem: expected }
+    return
+  }
+
+  panic("it wasn't refused")
+}
+
+fn third_is_c(reviewer: Reviewer, line: Size) -> Decision {
+  Decision { record: 1, serial: 7, ruling: :answer(3, :single(2)), reviewer, origin: at_line(line) }
+}
+
+test parse_ruling {
+  "a", "1"          => :answer(1, :single(0))
+  "h", "200"        => :answer(200, :single(7))
+  "blank", "03"     => :answer(3, :blank)
+  "multiple", "3"   => :answer(3, :multiple)
+  "drop", ""        => :drop
+  "drop", "any one" => :drop
+}
+
+test "a spreadsheet's quotes, line endings and byte order mark are allowed" {
+  ending = each("\n", "\r\n")
+  lines = [
+    `"reviewer", note ,note, decision,question,sheet,record`,
+    ` "Room 4, ""Zoë""" ,"two`,
+    `lines",," c ",3, 007 ,1`,
+    "",
+    "R2,,,DrOp,,,2,,",
+  ]
+
+  text = each("", "\u{feff}") + lines.join(ending) + each("", ending)
+  expect parse("one.csv", text) == [
+    third_is_c(`Room 4, "Zoë"`, 2),
+    Decision { record: 2, serial: none, ruling: :drop, reviewer: "R2", origin: at_line(5) },
+  ]
+}
+
+test "a line with no decision is ignored, whatever else it has" {
+  line = each("", " ", ",,,,", "1,7,3", "x,y,z, ,R1", `1,7,3,"",R1,more`)
+  expect parse("one.csv", "{heading}\n{line}\n") == []
+}
+
+test "the header has to name each column once" {
+  names = heading.split(',').list()
+  name = names[each(0..5)]
+  expect_refusal("{heading}, {name}\n", 1, :bad_header)
+  expect_refusal(heading.replace(name, "other"), 1, :bad_header)
+  expect_refusal(each("", "\u{feff}", "1,7,3,C,R1"), 1, :bad_header)
+}
+
+test "a mistake is refused with its own line" {
+  mistakes: List<(Text, Problem)> = [
+    ("1,7,3,I,R1", :bad_decision),
+    ("1,7,3,AB,R1", :bad_decision),
+    ("1,7,3,review,R1", :bad_decision),
+    ("1,7,3,C", :no_reviewer),
+    ("1,7,,drop, \t\u{a0}", :no_reviewer),
+    (",7,3,C,R1", :no_such_record),
+    ("9223372036854775808,7,3,C,R1", :no_such_record),
+    ("1,7.0,3,C,R1", :wrong_sheet),
+    ("1,7,,C,R1", :not_in_review),
+    ("1,7,-3,C,R1", :not_in_review),
+    ("1,7,3,C,Room 4, desk 2", :too_many_cells),
+    (`1,7,3,C,"R1`, :bad_csv),
+    (`1,7,3,"C"D,R1`, :bad_csv),
+    ("1,7,2,,\r1,7,3,C,R1", :bad_csv),
+  ]
+
+  for (line, problem) in mistakes {
+    expect_refusal("{heading}\n1,7,3,C,\"R\n1\"\n\n{line}\n1,7,3,C,R1\n", 5, problem)
+  }
+}
+
+test "another encoding is ignored in a note, and refused in a name" {
+  latin1: List<u8> = ['Z', 'o', 0xeb]
+  expect parse("one.csv", concat(["{heading},note\n1,7,3,C,Zoë,", latin1]))
+    == [third_is_c("Zoë", 2)]
+  expect_refusal(concat(["{heading}\n1,7,3,C,", latin1]), 2, :not_utf8)
+}
+
+test "any name is read back, beside any note" (name: Text, note: Text) {
+  var writer = csv.Writer.for_programs(',')
+  writer.write_row([note, "1", "7", "3", "C", "<{name}>"])
+  expect parse("one.csv", "note,{heading}\n{writer.take_text()}") == [third_is_c("<{name}>", 2)]
+}
