@@ -64,7 +64,7 @@ fn read_batch<E>(scans: [u8], add_answers: fn([u8]) fails E) -> Report {
   // **No answer is accepted for a serial that's on more than one record.**
   claim if succeeds { accepts_no_repeat(result, scans) }
 
-  repeated = repeated_among(records.serials(scans))
+  repeated = records.repeated_among(records.serials(scans))
   var results = Report.new(), offset = 0
   add_answers(results.take_answers())
   while offset < scans.size {
@@ -76,21 +76,6 @@ fn read_batch<E>(scans: [u8], add_answers: fn([u8]) fails E) -> Report {
   }
 
   results
-}
-
-// Returns the serials that are there more than once.
-fn repeated_among(serials: [u32]) -> Set<u32> {
-  claim every serial: u32 { result.has(serial) == (serials.count_of(serial) > 1) }
-
-  var seen = Set<u32>(), repeated = Set<u32>()
-  for at, serial in serials {
-    invariant every other: u32 { seen.has(other) == (serials[..at].count_of(other) > 0) }
-    invariant every other: u32 { repeated.has(other) == (serials[..at].count_of(other) > 1) }
-
-    if not seen.add(serial) { repeated.add(serial) }
-  }
-
-  repeated
 }
 
 // Reports the record or the damage that starts at `offset`, and returns its size.

@@ -133,6 +133,34 @@ pub fn serials(bytes: [u8]) -> List<u32> {
   found
 }
 
+// Like `serials`, but with a none for each run of damage, so that there's one for each record
+// number.
+pub fn numbered_serials(bytes: [u8]) -> List<u32?> {
+  var found = List<u32?>(), offset = 0
+  while offset < bytes.size {
+    piece = first_piece(bytes[offset..])
+    found.push(piece.scan?.serial)
+    offset += piece.size
+  }
+
+  found
+}
+
+// Returns the serials that are there more than once.
+pub fn repeated_among(serials: [u32]) -> Set<u32> {
+  claim every serial: u32 { result.has(serial) == (serials.count_of(serial) > 1) }
+
+  var seen = Set<u32>(), repeated = Set<u32>()
+  for at, serial in serials {
+    invariant every other: u32 { seen.has(other) == (serials[..at].count_of(other) > 0) }
+    invariant every other: u32 { repeated.has(other) == (serials[..at].count_of(other) > 1) }
+
+    if not seen.add(serial) { repeated.add(serial) }
+  }
+
+  repeated
+}
+
 // Returns the record at the start of the bytes, or none if there isn't an undamaged one.
 fn unpack(bytes: [u8]) -> Piece? {
   claim never panics

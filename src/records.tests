@@ -93,3 +93,10 @@ test "the serials are those of the whole records, in order" (batch: List<(AnySca
 
   expect serials(file) == expected
 }
+
+test "each run of damage takes one record number" {
+  seven = Legacy.pack(samples.seven_abc())
+  file =
+    concat(["??", seven, seven[..13], seven[1..], Legacy.pack(samples.eight_cab()), seven, "O"])
+  expect numbered_serials(file) == [none, 7, none, 8, 7, none]
+}

@@ -1,5 +1,6 @@
 // Sheets for the tests of every module. The form's measurements are written out again here, from
 // legacy/omr.h, so that a slip in the reader's copy of them fails a test.
+import ./decisions { Decision, Origin, Reviewer, Ruling }
 import ./scan { ChoiceCount, Darkness, Position, QuestionCount, Row, Scan }
 
 // A sheet that was fed perfectly, with these bubbles for each question.
@@ -100,4 +101,14 @@ pub fn listing(scans: [Scan]) -> Text {
   }
 
   text
+}
+
+pub fn decision(record: Int, serial: Int?, ruling: Ruling, reviewer: Reviewer = "R1") -> Decision {
+  Decision {
+    record,
+    serial,
+    ruling,
+    reviewer,
+    origin: Origin { file: Frozen.of("one.csv"), line: 2 },
+  }
 }
