@@ -17,6 +17,10 @@ pub data Origin { file: Frozen<Text>, line: Size }
 // Records and questions count from 1, as in the tables. Damage has no serial.
 pub data Decision { record: Int, serial: Int?, ruling: Ruling, reviewer: Reviewer, origin: Origin }
 
+pub fn Decision.answer_to(self, question: Int) -> Answer? {
+  if @ruling is :answer(asked, answer) and asked == question { answer } else { none }
+}
+
 pub table Problem | message: LogLine {
   bad_csv         | "a quote or a CR is out of place, or a quote isn't closed"
   bad_header      | "the header must name record, sheet, question, decision and reviewer once each"

@@ -61,6 +61,11 @@ pub fn nine_bbc() -> Scan {
   scanned(9, 382, [(204, [7, 56, 8]), (244, [9, 57, 9]), (286, [5, 4, 55])])
 }
 
+// Its third mark is unclear. The new reader makes it blank, and the old one C.
+pub fn seven_unclear() -> Scan {
+  scanned(7, 382, [(204, [54, 8, 7]), (242, [9, 52, 8]), (284, [7, 4, 34])])
+}
+
 // Generated values that make any scan at all. A Scan's own `where` is too hard to meet by chance.
 pub data AnyScan {
   serial: u32,
