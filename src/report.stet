@@ -10,7 +10,7 @@ const answer_columns: List<Text> = [
   "record", "sheet", "question", "answer", "new_reader", "old_reader", "darkness", "erased",
 ]
 
-const queue_columns: List<Text> = [
+pub const queue_columns: List<Text> = [
   "record", "sheet", "question", "reasons", "new_reader", "old_reader", "darkness", "erased",
 ]
 
@@ -81,7 +81,7 @@ pub fn Report.add_damage(edit self, offset: Size, size: Size) {
   claim @totals == Totals { ..old @totals, damaged: @totals.damaged }
 
   record = @next_record()
-  @queue.add([record, "", "", "damaged_record", "", "", "", ""])
+  @queue.add(damage_line(record))
   @sheets.add([record, "", "{offset}", "{size}", "damaged_record", "", "", "", "", "", ""])
   @totals.damaged += 1
 }
@@ -206,7 +206,10 @@ pub fn Report.add_sheet(edit self, offset: Size, size: Size, scan: Scan, compari
   if comparison.is_repeated { @totals.repeated += 1 }
 }
 
-fn answer_line(
+// The queue's line for a run of damage.
+pub fn damage_line(record: Str) -> [Text; 8] { [record, "", "", "damaged_record", "", "", "", ""] }
+
+pub fn answer_line(
   record: Str,
   serial: Str,
   reading: Reading,
@@ -246,7 +249,7 @@ fn bubble_cells(reading: Reading, question: Size) -> (Text, Text) {
 
 fn letter(choice: Size) -> Str { "ABCDEFGH"[choice..choice + 1] }
 
-fn answer_text(answer: Answer?) -> Str {
+pub fn answer_text(answer: Answer?) -> Str {
   match answer {
     some(:single(choice)) => letter(choice)
     some(:blank) => "blank"
@@ -255,7 +258,7 @@ fn answer_text(answer: Answer?) -> Str {
   }
 }
 
-fn reason_name(reason: Reason) -> Text {
+pub fn reason_name(reason: Reason) -> Text {
   claim result == reason_word(reason)
 
   match reason {

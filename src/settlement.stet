@@ -1,0 +1,136 @@
+// Writes the results of `settle` as three CSV tables, which README.md describes.
+import ./decisions { Decision }
+import ./output { Table }
+import ./reader { Reading }
+import ./report
+import ./review { Comparison, Verdict }
+import ./settle { Outcome }
+
+const final_columns: List<Text> = [
+  "record", "sheet", "question", "answer", "old_reader", "decided_by",
+]
+
+const dropped_columns: List<Text> = ["record", "sheet", "decided_by"]
+
+pub data Totals {
+  final_sheets: Size = 0,
+  open_sheets: Size = 0,
+  dropped: Size = 0,
+  decided: Size = 0,  // final answers that a person gave
+  lines_left: Size = 0,
+  disputed: Size = 0,
+}
+
+// The queue is opened in spreadsheets, so none of its cells holds text from a reviewer.
+pub type Settlement {
+  pub readonly finals: Table,
+  pub readonly queue: Table,
+  pub readonly dropped: Table,
+  pub readonly record_count: Size = 0,
+  pub readonly totals: Totals = Totals {},
+}
+
+pub fn Settlement.new() -> Settlement {
+  Settlement {
+    finals: Table.new(final_columns),
+    queue: Table.new(report.queue_columns),
+    dropped: Table.new(dropped_columns),
+  }
+}
+
+// Each of these returns the text that its table has gained since the last call.
+pub fn Settlement.take_finals(edit self) -> Text { @finals.take_text() }
+pub fn Settlement.take_queue(edit self) -> Text { @queue.take_text() }
+pub fn Settlement.take_dropped(edit self) -> Text { @dropped.take_text() }
+
+pub fn Settlement.add_dropped(edit self, serial: u32?, given: [Decision]) {
+  @record_count += 1
+  sheet = serial.map(number => "{number}") else ""
+  @dropped.add(["{@record_count}", sheet, settle.dropped_by(given).join(";")])
+  @totals.dropped += 1
+}
+
+pub fn Settlement.add_damage(edit self) {
+  @record_count += 1
+  @queue.add(report.damage_line("{@record_count}"))
+  @totals.lines_left += 1
+}
+
+pub fn Settlement.add_sheet(edit self, serial: u32, comparison: Comparison, given: [Decision]) {
+  verdicts = comparison.verdicts
+  outcomes = List.filled_by(verdicts.size, at => settle.outcome(verdicts[at], at + 1, given))
+  @record_count += 1
+  record = "{@record_count}"
+  lines_left = outcomes.count(outcome => outcome.answer() is none)
+  if lines_left == 0 {
+    add_final_lines(edit @finals, record, "{serial}", verdicts, outcomes, given)
+    @totals.final_sheets += 1
+    @totals.decided += outcomes.count(outcome => outcome is :decided(_))
+  } else {
+    add_open_lines(edit @queue, record, "{serial}", comparison, outcomes)
+    @totals.open_sheets += 1
+    @totals.lines_left += lines_left
+    @totals.disputed += outcomes.count(outcome => outcome is :disputed)
+  }
+}
+
+fn add_final_lines(
+  edit finals: Table,
+  record: Str,
+  serial: Str,
+  verdicts: [Verdict],
+  outcomes: [Outcome],
+  given: [Decision],
+) {
+  for at, outcome in outcomes {
+    finals.add(final_line(record, serial, at, verdicts[at], outcome, given))
+  }
+}
+
+fn final_line(
+  record: Str,
+  serial: Str,
+  at: Size,
+  verdict: Verdict,
+  outcome: Outcome,
+  given: [Decision],
+) -> [Text; 6] {
+  [
+    record,
+    serial,
+    "{at + 1}",
+    report.answer_text(outcome.answer()),
+    report.answer_text(verdict.old_answer),
+    settle.answered_by(given, at + 1).join(";"),
+  ]
+}
+
+fn add_open_lines(
+  edit queue: Table,
+  record: Str,
+  serial: Str,
+  comparison: Comparison,
+  outcomes: [Outcome],
+) {
+  for at, outcome in outcomes {
+    if outcome.answer() is none {
+      queue.add(open_line(record, serial, comparison.reading, at, comparison.verdicts[at], outcome))
+    }
+  }
+}
+
+fn open_line(
+  record: Str,
+  serial: Str,
+  reading: Reading,
+  at: Size,
+  verdict: Verdict,
+  outcome: Outcome,
+) -> [Text; 8] {
+  var reasons = verdict.reasons.map(report.reason_name)
+  if outcome is :disputed { reasons.push("disputed") }
+
+  var line = report.answer_line(record, serial, reading, at, verdict)
+  line[3] = reasons.join(" ")
+  line
+}
