@@ -2,10 +2,16 @@
 import error
 import file_trees
 import system
+import ./decisions { Decision }
+import ./ledger { Ledger, has_drop }
 import ./legacy { Legacy }
 import ./records { records_in, serials_in }
 import ./report { Report, Totals }
 import ./review
+import ./settle
+import ./settlement { Settlement }
+
+const folder_options = system.TreeOptions { max_total_bytes: Size.largest(), mode: 0o666 }
 
 // A record's ninth byte is its number of questions.
 spec fn questions_in(bytes: [u8]) -> Int {
@@ -44,17 +50,20 @@ pub fn save_results(scans: [u8], folder: Path) -> Totals {
   // **No record, question or damage is left out.**
   claim if succeeds { accounts_for(result, scans, []) }
 
-  if scans.is_empty() { fail error.other("the file of scans is empty") }
+  refuse_if_empty(scans)
 
   var results = Report.new()
-  options = system.TreeOptions { max_total_bytes: Size.largest(), mode: 0o666 }
-  file_trees.save_tree_with(folder, options, (edit tree) => {
+  file_trees.save_tree_with(folder, folder_options, (edit tree) => {
     tree.add_file("answers.csv", fill: add => results = read_batch(scans, add))
     tree.add_file("review.csv", fill: add => add(results.take_queue()))
     tree.add_file("sheets.csv", fill: add => add(results.take_sheets()))
   })
 
   results.totals
+}
+
+fn refuse_if_empty(scans: [u8]) {
+  if scans.is_empty() { fail error.other("the file of scans is empty") }
 }
 
 // The answers are by far the largest table, so they're passed on as they come.
@@ -114,6 +123,54 @@ fn add_piece(edit results: Report, scans: [u8], offset: Size, repeated: Set<u32>
     results.add_sheet(offset, piece.size, scan, comparison)
   } else {
     results.add_damage(offset, piece.size)
+  }
+
+  piece.size
+}
+
+// The folder is made as `save_results` makes it, so a decision that's refused partway leaves none.
+pub fn save_settlement(scans: [u8], take given: List<Decision>, folder: Path) -> settlement.Totals {
+  refuse_if_empty(scans)
+
+  book = Ledger.new(records.numbered_serials(scans), given)
+  var results = Settlement.new()
+  file_trees.save_tree_with(folder, folder_options, (edit tree) => {
+    tree.add_file("final.csv", fill: add => results = settle_batch(scans, book, add))
+    tree.add_file("review.csv", fill: add => add(results.take_queue()))
+    tree.add_file("dropped.csv", fill: add => add(results.take_dropped()))
+  })
+
+  results.totals
+}
+
+fn settle_batch<E>(scans: [u8], book: Ledger, add_finals: fn([u8]) fails E) -> Settlement {
+  var results = Settlement.new(), offset = 0
+  add_finals(results.take_finals())
+  while offset < scans.size {
+    offset += settle_piece(edit results, scans[offset..], book)
+    add_finals(results.take_finals())
+  }
+
+  results
+}
+
+// Settles the record or the damage at the start of `rest`, and returns its size.
+fn settle_piece(edit results: Settlement, rest: [u8], book: Ledger) -> Size {
+  piece = records.first_piece(rest)
+  given = book.by_record[results.record_count]
+  if piece.scan is some(scan) {
+    previous = Legacy.read(rest[..piece.size])
+    comparison = review.compare(scan, previous, book.still_repeated.has(scan.serial))
+    settle.check(given, comparison.verdicts, scan.choices, book.repeated.has(scan.serial))
+    if has_drop(given) {
+      results.add_dropped(scan.serial, given)
+    } else {
+      results.add_sheet(scan.serial, comparison, given)
+    }
+  } else if has_drop(given) {
+    results.add_dropped(none, given)
+  } else {
+    results.add_damage()
   }
 
   piece.size

@@ -36,6 +36,10 @@ pub table Problem | message: LogLine {
 
 pub data InvalidDecision { origin: Origin, problem: Problem }
 
+pub InvalidDecision is Shown {
+  fn text(self) -> LogLine { "{@origin.file}: line {@origin.line}: {@problem.message}" }
+}
+
 // Where each cell is in a row, and how many the header has.
 data Columns {
   record: Size,

@@ -4,6 +4,10 @@ import ./records
 
 pub data NoRecordLeft { serial: u32 }
 
+pub NoRecordLeft is Shown {
+  fn text(self) -> LogLine { "every record of sheet {@serial} is dropped" }
+}
+
 // Each list has an item for each record number, from 1 on. Damage has no serial.
 pub type Ledger {
   pub readonly serials: List<u32?>,

@@ -1,9 +1,12 @@
 // sheetscan read SCANS FOLDER [--expect N]
+// sheetscan settle SCANS FOLDER DECISIONS... [--expect N]
 // sheetscan pack LISTING > SCANS
 import cli
 import error
 import io
 import ./batch
+import ./decisions { Decision, InvalidDecision }
+import ./ledger { NoRecordLeft }
 import ./legacy { Legacy }
 import ./listing { InvalidLine }
 import ./records
@@ -12,16 +15,24 @@ import ./records
 type Command =
   // write answers and a review queue to a new folder
   | read(scans: cli.File, folder: cli.File, Options)
+  // apply the reviewers' decisions, and write final answers to a new folder
+  | settle(scans: cli.File, folder: cli.File, decisions: Files, SettleOptions)
   | pack(listing: cli.File)  // print a text listing as records, with the old packer
 
 data Options {
   expected: SheetCount?,  // exit with 1 unless exactly N sheets are read
 }
 
+data SettleOptions {
+  expected: SheetCount?,  // exit with 1 unless exactly N sheets are final
+}
+
 type SheetCount = Int where it >= 1
+type Files = List<cli.File> where it.size > 0
 
 Command is cli.Cli
 Options is cli.Cli { expected as "--expect N" }
+SettleOptions is cli.Cli { expected as "--expect N" }
 
 spec fn all_differ(serials: [Int]) -> Bool {
   every serial in serials { serials.count_of(serial) == 1 }
@@ -66,6 +77,26 @@ fn read_scans(scans: Path, folder: Path, expected: SheetCount?) -> u8 {
   if totals.raw_mismatches > 0 or totals.damaged > 0 or totals.repeated > 0 { 1 } else { 0 }
 }
 
+fn settle_scans(scans: Path, folder: Path, files: [cli.File], expected: SheetCount?) -> u8 {
+  var given = List<Decision>()
+  for file in files {
+    given.append(decisions.parse(file.text(), io.read(file.path())))
+  }
+
+  totals = batch.save_settlement(io.read(scans), given, folder)
+  Console.print("sheets final: {totals.final_sheets}")
+  Console.print("sheets open: {totals.open_sheets}")
+  Console.print("records dropped: {totals.dropped}")
+  Console.print("final answers decided by a person: {totals.decided}")
+  Console.print("lines left to review: {totals.lines_left}, of which disputed: {totals.disputed}")
+  if expected is some(count) {
+    Console.print("sheets expected: {count}")
+    if totals.final_sheets != count { return 1 }
+  }
+
+  if totals.lines_left > 0 { 1 } else { 0 }
+}
+
 // Nothing is printed unless the whole listing is valid.
 fn pack(source: Path) -> u8 {
   var packed = List<u8>()
@@ -78,10 +109,14 @@ fn main() -> u8 {
   command = cli.read<Command>("sheetscan", reject_repeats: true) catch e { return cli.report(e) }
   match command {
     :read(scans, folder, options) => read_scans(scans.path(), folder.path(), options.expected)
+    :settle(scans, folder, files, options) =>
+      settle_scans(scans.path(), folder.path(), files, options.expected)
     :pack(source) => pack(source.path())
   } catch e {
     match e {
       InvalidLine(line) => io.report(2, "sheetscan: line {line.number}: {line.problem.message}")
+      InvalidDecision(reason) => io.report(2, "sheetscan: {reason}")
+      NoRecordLeft(reason) => io.report(2, "sheetscan: {reason}")
       io.Error(reason) => io.report(2, "sheetscan: {reason}")
       error.Error(reason) => io.report(2, "sheetscan: {reason}")
     }

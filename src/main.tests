@@ -354,3 +354,198 @@ test "two runs into one folder never mix their results" with scenarios {
     check_concurrent("read scans out", "read others out", busy: ["busy"])
   })
 }
+
+fn write_decisions(name: Str, lines: [Text]) {
+  write_file(name, "record,sheet,question,decision,reviewer\n{lines.join("\n")}\n")
+}
+
+fn settled(
+  final: Int,
+  open: Int = 0,
+  dropped: Int = 0,
+  decided: Int = 0,
+  left: Int = 0,
+  disputed: Int = 0,
+) -> Text {
+  """
+    sheets final: {final}
+    sheets open: {open}
+    records dropped: {dropped}
+    final answers decided by a person: {decided}
+    lines left to review: {left}, of which disputed: {disputed}
+
+    """
+}
+
+test "settle takes a spreadsheet's copy of the queue" with scenarios {
+  with_tool(() => {
+    write_scans([samples.seven_unclear(), samples.eight_cab()])
+    header = "record,sheet,question,reasons,new_reader,old_reader,darkness,erased,decision,reviewer"
+    line = `1,7,3,unclear_mark changed,blank,C,7 4 34,, c ,"Room 4, desk 2"`
+    write_file("room4.csv", "\u{feff}{header}\r\n{line}\r\n")
+    expect run_command("settle scans out room4.csv --expect 2")
+      == CommandResult { stdout: "{settled(final: 2, decided: 1)}sheets expected: 2\n" }
+    expect table_lines("out/final.csv") == [
+      "1,7,1,A,A,",
+      "1,7,2,B,B,",
+      `1,7,3,C,C,"Room 4, desk 2"`,
+      "2,8,1,C,C,",
+      "2,8,2,A,A,",
+      "2,8,3,B,B,",
+    ]
+    expect table_lines("out/review.csv") == [] and table_lines("out/dropped.csv") == []
+  })
+}
+
+test "a disputed or undecided question keeps its whole sheet open" with scenarios {
+  with_tool(() => {
+    write_scans([
+      samples.seven_unclear(),
+      samples.scanned(8, 382, [(202, [32, 9, 4]), (244, [9, 52, 6]), (287, [4, 8, 55])]),
+      samples.scanned(9, 375, [(202, [55, 8, 9]), (280, [5, 5, 52])]),
+    ])
+
+    write_decisions("one.csv", ["1,7,3,C,R2", "2,8,1,A,R2", "3,9,1,A,R2", "3,9,2,,", "1,7,3,C,R2"])
+    header = "reviewer,decision,note,question,sheet,record"
+    write_file("two.csv", "{header}\nR1,blank,rubbed out,1,8,2\nR1,c,,3,7,1\n")
+    stdout = settled(final: 1, open: 2, decided: 1, left: 3, disputed: 1)
+    expect run_command("settle scans out one.csv two.csv") == CommandResult { exit_code: 1, stdout }
+    expect table_lines("out/final.csv") == ["1,7,1,A,A,", "1,7,2,B,B,", "1,7,3,C,C,R1;R2"]
+    expect table_lines("out/review.csv") == [
+      "2,8,1,unclear_mark changed disputed,blank,A,32 9 4,",
+      "3,9,2,missing_row,,C,,",
+      "3,9,3,unknown_pencil changed,C,blank,5 5 52,",
+    ]
+  })
+}
+
+test "a bad scan is mended by appending a fresh one and dropping the first" with scenarios {
+  with_tool(() => {
+    torn = samples.scanned(7, 382, [(193, [52, 5, 5]), (286, [6, 4, 58])])
+    write_scans([torn, samples.eight_cab(), samples.seven_unclear()])
+    write_decisions("one.csv", ["1,7,2,A,R1", "1,7,1,DROP,R2", "3,7,3,multiple,R2"])
+    stdout = "{settled(final: 2, dropped: 1, decided: 1)}sheets expected: 2\n"
+    expect run_command("settle scans out one.csv --expect 2") == CommandResult { stdout }
+    expect table_lines("out/dropped.csv") == ["1,7,R2"]
+  })
+}
+
+test "two undropped records of a serial stay open, decided or not" with scenarios {
+  with_tool(() => {
+    write_scans([samples.seven_abc(), samples.seven_abc(), samples.seven_aba()])
+    write_decisions("one.csv", ["1,7,,drop,R1", "2,7,1,A,R1", "2,7,2,B,R1", "2,7,3,C,R1"])
+    expect run_command("settle scans out one.csv")
+      == CommandResult { exit_code: 1, stdout: settled(final: 0, open: 2, dropped: 1, left: 6) }
+  })
+}
+
+test "dropped damage isn't one of the sheets expected" with scenarios {
+  with_tool(() => {
+    cut = Legacy.pack(samples.nine_bbc())
+    write_file("scans", concat([
+      Legacy.pack(samples.seven_abc()),
+      cut[..13],
+      Legacy.pack(samples.eight_cab()),
+    ]))
+    write_decisions("one.csv", ["2,,,drop,R1"])
+    count = each(1..=3)
+    expect run_command("settle scans out one.csv --expect {count}") == CommandResult {
+      exit_code: if count == 2 { 0 } else { 1 },
+      stdout: "{settled(final: 2, dropped: 1)}sheets expected: {count}\n",
+    }
+  })
+}
+
+test "dropping every record of a serial is refused, even from two files" with scenarios {
+  with_tool(() => {
+    write_scans([samples.seven_abc(), samples.eight_cab(), samples.seven_aba()])
+    write_decisions("one.csv", ["1,7,,drop,R1"])
+    write_decisions("two.csv", ["3,7,,drop,R2"])
+    expect run_command("settle scans out one.csv two.csv")
+      == refusal("every record of sheet 7 is dropped")
+    expect not io.exists("out")
+  })
+}
+
+test "an answer that read accepted can't be decided" with scenarios {
+  with_tool(() => {
+    write_scans([samples.seven_unclear(), samples.eight_cab()])
+    write_decisions("one.csv", ["1,7,3,C,R1", "1,7,2,A,R1"])
+    expect run_command("settle scans out one.csv")
+      == refusal(`"one.csv": line 3: that isn't a question that was sent to review`)
+    expect not io.exists("out")
+  })
+}
+
+test "a decision with another record's serial is refused" with scenarios {
+  with_tool(() => {
+    eight = samples.scanned(8, 377, [(205, [55, 5, 6]), (245, [9, 57, 8]), (273, [6, 4, 30])])
+    write_scans([samples.seven_unclear(), eight])
+    write_decisions("one.csv", ["1,7,3,C,R1", "2,8,3,,", "2,7,3,C,R1"])
+    expect run_command("settle scans out one.csv")
+      == refusal(`"one.csv": line 4: the sheet must be the record's serial, or empty for damage`)
+    expect not io.exists("out")
+  })
+}
+
+test "a letter that's off the form is refused, even for a dropped record" with scenarios {
+  with_tool(() => {
+    write_scans([samples.seven_abc(), samples.seven_aba()])
+    write_decisions("one.csv", ["2,7,,drop,R1"])
+    write_decisions("two.csv", ["2,7,1,D,R1"])
+    expect run_command("settle scans out one.csv two.csv") == refusal(
+      `"two.csv": line 2: a decision is a letter on the record's form, blank, multiple or drop`
+    )
+    expect not io.exists("out")
+  })
+}
+
+test "a sheet whose raw values differ is final only once a person has answered it all"
+    with scenarios {
+  with_tool(() => {
+    write_scans([samples.seven_abc()])
+    write_decisions("one.csv", ["1,7,1,A,R1", "1,7,2,B,R1"])
+    write_decisions("two.csv", ["1,7,3,A,R2"])
+    Legacy.read.answer_next(none)
+    expect run_command("settle scans half one.csv").stdout == settled(final: 0, open: 1, left: 1)
+
+    Legacy.read.answer_next(none)
+    expect run_command("settle scans out one.csv two.csv").exit_code == 0
+    expect table_lines("out/final.csv") == ["1,7,1,A,,R1", "1,7,2,B,,R1", "1,7,3,A,,R2"]
+  })
+}
+
+test "settle refuses what read does, and needs a file of decisions" with scenarios {
+  with_tool(() => {
+    write_scans([abc()])
+    write_file("empty", "")
+    write_decisions("one.csv", [])
+    expect run_command("settle empty out one.csv") == refusal("the file of scans is empty")
+    expect run_command("settle scans out one.csv absent")
+      == refusal("\"absent\": no such file or folder")
+    for rest in ["", "one.csv --expect 0", "one.csv --expect 1 --expect 1"] {
+      expect run_command("settle scans out {rest}").exit_code == 2
+    }
+
+    expect not io.exists("out")
+    expect run_command("settle scans out one.csv") == CommandResult { stdout: settled(final: 1) }
+    expect run_command("settle scans out one.csv") == refusal("\"out\": it already exists")
+  })
+}
+
+test "whatever fails, a settlement is whole or absent" with scenarios {
+  with_tool(() => {
+    write_scans([abc(), abc(), samples.seven_unclear()])
+    write_decisions("one.csv", ["1,1001,,drop,R1"])
+    check_all_or_nothing("settle scans out one.csv")
+  })
+}
+
+test "two settlements into one folder never mix" with scenarios {
+  with_tool(() => {
+    write_scans([abc(), abc()])
+    write_decisions("one.csv", ["1,1001,,drop,R1"])
+    write_decisions("two.csv", ["2,1001,,drop,R2"])
+    check_concurrent("settle scans out one.csv", "settle scans out two.csv", busy: ["busy"])
+  })
+}

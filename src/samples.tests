@@ -34,7 +34,7 @@ pub fn without_row(sheet: Scan, at: Int) -> Scan {
 }
 
 // Three questions of three choices, with the small errors that a scanner makes.
-fn scanned(serial: u32, length: u16, rows: [(Position, List<Darkness>)]) -> Scan {
+pub fn scanned(serial: u32, length: u16, rows: [(Position, List<Darkness>)]) -> Scan {
   Scan {
     serial,
     questions: 3,

@@ -23,3 +23,17 @@ grep -qx '1,,,damaged_record,,,,' damaged/review.csv
 "$PROGRAM" read --expect 1 scans counted > totals
 grep -qx 'sheets expected: 1' totals
 diff -r results counted
+
+# They have to let every file of decisions be read. A refusal leaves nothing behind, even hidden.
+printf 'record,sheet,question,decision,reviewer\n1,1001,1,B,R1\n' > one.csv
+printf 'record,sheet,question,decision,reviewer\n1,1001,2,A,R2\n' > results/two.csv
+"$PROGRAM" settle --expect 1 scans settled one.csv results/two.csv > totals
+grep -qx '1,1001,2,A,A,R2' settled/final.csv
+
+echo 1,1001,3,A,R1 >> one.csv
+mkdir refused
+code=0
+"$PROGRAM" settle scans refused/out one.csv 2> message || code=$?
+test "$code" = 2
+grep -q '"one.csv": line 3' message
+test -z "$(ls -A refused)"
