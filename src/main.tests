@@ -1,10 +1,12 @@
 // These tests run the real main on a simulated machine, with the real C code.
+import random
 import server/scenarios {
   CommandResult, check_all_or_nothing, check_concurrent, read_file, run_command, write_file,
 }
 import ./model
 import ./samples
 import ./scan { Scan }
+import ./settle_model { Line, Tables }
 
 fn with_tool(scene: fn()) { scenarios.run(main, autostart: false, scene) }
 
@@ -547,5 +549,108 @@ test "two settlements into one folder never mix" with scenarios {
     write_decisions("one.csv", ["1,1001,,drop,R1"])
     write_decisions("two.csv", ["2,1001,,drop,R2"])
     check_concurrent("settle scans out one.csv", "settle scans out two.csv", busy: ["busy"])
+  })
+}
+
+data Vote { question: model.Index, word: model.Index, reviewer: model.Index }
+
+// A sheet, and what the reviewers try to decide about it and any damage before it.
+data Reviewed { form: model.Form, follows_damage: Bool, is_worked_through: Bool, votes: [Vote?; 3] }
+
+fn Vote.line(self, record: Size, sheet: Str) -> Line {
+  Line {
+    record: "{record}",
+    sheet,
+    question: "{@question + 1}",
+    decision: ["A", "B", "blank", "multiple", "C", "H", "drop", "drop"][@word],
+    reviewer: ["R2", "R10", "ann"][@reviewer % 3],
+  }
+}
+
+fn table_cells(path: Str) -> List<List<Text>> {
+  table_lines(path).map(line => line.split(',').map(cell => "{cell}"))
+}
+
+// Saves and reads the scans, which share four serials, and returns the decisions to try on them.
+fn read_reviewed(sheets: [Reviewed]) -> (Tables, List<Line>) {
+  var file = List<u8>(), lines = List<Line>(), letters = Map<Text, Text>(), record = 0
+  for sheet in sheets {
+    votes = sheet.votes.filter_map(vote => vote)
+    if sheet.follows_damage {
+      record += 1
+      file.push('?')
+      lines.append(votes.map(vote => vote.line(record, "")))
+    }
+
+    record += 1
+    form = model.Form { ..sheet.form, serial: sheet.form.serial % 4 }
+    file.append(Legacy.pack(form.scan()))
+    letters["{record}"] = "ABCDEFGH"[..form.choices]
+    lines.append(votes.map(vote => vote.line(record, "{form.serial}")))
+    if sheet.is_worked_through {
+      for question in 0..8 {
+        vote = Vote { question, word: (record + question) % 4, reviewer: question }
+        lines.push(vote.line(record, "{form.serial}"))
+      }
+    }
+  }
+
+  write_file("scans", file)
+  _ = run_command("read scans first")
+  tables = Tables {
+    answers: table_cells("first/answers.csv"),
+    queue: table_cells("first/review.csv"),
+    sheets: table_cells("first/sheets.csv"),
+    letters,
+  }
+
+  (tables, lines)
+}
+
+fn expect_settled(folder: Str, files: Str, modeled: settle_model.Results?) {
+  outcome = run_command("settle scans {folder} {files}")
+  if modeled is some(expected) {
+    exit_code: u8 = if expected.queue.is_empty() { 0 } else { 1 }
+    expect outcome == CommandResult { exit_code, stdout: expected.totals() }
+    expect table_lines("{folder}/final.csv") == expected.finals
+    expect table_lines("{folder}/review.csv") == expected.queue
+    expect table_lines("{folder}/dropped.csv") == expected.dropped
+  } else {
+    expect outcome.exit_code == 2 and outcome.stdout == "" and not io.exists("./{folder}")
+  }
+}
+
+test "settle agrees with the plain model, however the decisions are ordered or repeated" (
+  sheets: [Reviewed; 4],
+  seed: u64,
+) with scenarios {
+  with_tool(() => {
+    (tables, tried) = read_reviewed(sheets)
+    lines = tried.filter(line => tables.allows(line))
+    texts = lines.map(line => line.text())
+    write_decisions("all.csv", texts)
+    expect_settled("plain", "all.csv", tables.settle(lines))
+
+    var mixed = texts + texts[..texts.size / 2], rng = random.new(seed)
+    rng.shuffle(edit mixed)
+    write_decisions("one.csv", mixed[..mixed.size / 2])
+    write_decisions("two.csv", mixed[mixed.size / 2..])
+    expect_settled("mixed", "two.csv one.csv two.csv", tables.settle(lines))
+  })
+}
+
+test "settle refuses just the decisions that the model does" (
+  sheets: [Reviewed; 3],
+  votes: [(Vote, model.Index); 4],
+) with scenarios {
+  with_tool(() => {
+    (tables, _) = read_reviewed(sheets)
+    for at, (vote, record) in votes {
+      // The first is given a serial that may be wrong.
+      row = tables.sheets.get(if at == 0 { 0 } else { record - 1 })
+      line = vote.line(record, row.map(cells => cells[1]) else "")
+      write_decisions("one.csv", [line.text()])
+      expect_settled("out{at}", "one.csv", tables.settle([line]))
+    }
   })
 }
