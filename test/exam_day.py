@@ -118,3 +118,46 @@ for line in csv.DictReader(open("results/answers.csv")):
         line["answer"] = "review"
     assert next(answers) == line, line
 assert [line["answer"] for line in answers] == ["review"] * len(sheets[0][1])
+
+
+def settle(folder, *files):
+    """Returns the exit code."""
+    command = [os.environ["PROGRAM"], "settle", "scans", folder, *files, "--expect", str(len(sheets))]
+    return subprocess.run(command, stdout=subprocess.DEVNULL).returncode
+
+
+def work_through(folder, reviewer, share):
+    """Decides that share of a copy of the folder's queue, and returns which questions those were."""
+    queue = csv.reader(open(f"{folder}/review.csv"))
+    decided = set()
+    with open(f"{reviewer}.csv", "w", encoding="utf-8-sig", newline="") as copy:
+        writer = csv.writer(copy)
+        writer.writerow(next(queue) + ["decision", "reviewer"])
+        for row in queue:
+            serial, question = int(row[1]), int(row[2])
+            if rng.random() < share:
+                decided.add((serial, question))
+                row += [sheets[serial][1][question - 1][0] or "blank", reviewer]
+            writer.writerow(row)
+    return decided
+
+
+# The second scan is dropped, and two rounds of review then give every candidate's true answers.
+with open("drops.csv", "w") as drops:
+    drops.write(f"record,sheet,question,decision,reviewer\n{len(sheets) + 1},0,,drop,R0\n")
+assert settle("round0", "drops.csv") == 1
+assert open("round0/review.csv").read() == open("results/review.csv").read()
+
+first = work_through("round0", "R1", 0.8)
+assert settle("round1", "drops.csv", "R1.csv") == 1
+second = work_through("round1", "R2", 1)
+assert settle("round2", "drops.csv", "R1.csv", "R2.csv") == 0
+assert len(first) + len(second) == all_queued
+
+finals = csv.DictReader(open("round2/final.csv"))
+for serial, (_, truth) in enumerate(sheets):
+    for question, (answer, _, old) in enumerate(truth, 1):
+        reviewer = "R1" if (serial, question) in first else "R2" if (serial, question) in second else ""
+        line = list(next(finals).values())
+        assert line == [str(serial + 1), str(serial), str(question), answer or "blank", old, reviewer], line
+assert next(finals, None) is None
