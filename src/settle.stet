@@ -14,8 +14,67 @@ pub fn Outcome.answer(self) -> Answer? {
   }
 }
 
+// Whether some decision answers that question, and does so with `answer`.
+pub spec fn gives(given: [Decision], question: Int, answer: Answer) -> Bool {
+  any decision in given {
+    decision.ruling is :answer(asked, said) and asked == question and said == answer
+  }
+}
+
+pub spec fn is_for(decision: Decision, question: Int) -> Bool {
+  decision.ruling is :answer(asked, _) and asked == question
+}
+
+spec fn is_disputed(given: [Decision], question: Int) -> Bool {
+  any one in given {
+    any other in given {
+      is_for(one, question) and is_for(other, question) and one.ruling != other.ruling
+    }
+  }
+}
+
+pub spec fn is_outcome_of(
+  found: Outcome,
+  verdict: Verdict,
+  question: Int,
+  given: [Decision],
+) -> Bool {
+  is_decided = any decision in given { is_for(decision, question) }
+  is_repeated = verdict.reasons.has(:repeated_serial)
+  match found {
+    :stands(answer) => not is_decided and verdict.reasons.size == 0 and verdict.new_answer == answer
+    :decided(answer) =>
+      gives(given, question, answer) and not is_disputed(given, question) and not is_repeated
+    :open => not is_disputed(given, question)
+      and (is_repeated or (not is_decided and verdict.reasons.size > 0))
+    :disputed => is_disputed(given, question)
+  }
+}
+
+// Whether it's both readers' undoubted answer or a reviewer's, and no decision contradicts it.
+pub spec fn may_be_final(
+  answer: Answer,
+  verdict: Verdict,
+  question: Int,
+  given: [Decision],
+) -> Bool {
+  is_undoubted =
+    verdict.reasons.size == 0 and verdict.new_answer == answer and verdict.old_answer == answer
+  (is_undoubted or gives(given, question, answer)) and every decision in given {
+    if decision.ruling is :answer(asked, said) and asked == question { said == answer }
+  }
+}
+
 // `read` sends every question of a repeated serial to review, so `was_repeated` ignores the drops.
 pub fn check(given: [Decision], verdicts: [Verdict], choices: ChoiceCount, was_repeated: Bool) {
+  claim succeeds == every decision in given {
+    if decision.ruling is :answer(question, answer) {
+      1 <= question <= verdicts.size
+        and (was_repeated or verdicts[question - 1].reasons.size > 0)
+        and if answer is :single(choice) { choice < choices }
+    }
+  }
+
   for decision in given {
     if mismatch(decision, verdicts, choices, was_repeated) is some(problem) {
       fail InvalidDecision { origin: decision.origin, problem }
@@ -37,8 +96,18 @@ fn mismatch(
 
 // The verdict has `repeated_serial` only if another undropped record has its serial.
 pub fn outcome(verdict: Verdict, question: Int, given: [Decision]) -> Outcome {
+  claim is_outcome_of(result, verdict, question, given)
+
+  // **No answer is made up, or given against a reviewer's decision.**
+  claim if result.answer() is some(answer) { may_be_final(answer, verdict, question, given) }
+
   var agreed: Answer? = none
-  for decision in given {
+  for at, decision in given {
+    invariant if agreed is some(earlier) { gives(given, question, earlier) }
+    invariant every done in given[..at] {
+      if done.ruling is :answer(asked, said) and asked == question { agreed == said }
+    }
+
     answer = decision.answer_to(question) else continue
     if agreed is some(earlier) and earlier != answer { return :disputed }
     agreed = answer
@@ -50,10 +119,22 @@ pub fn outcome(verdict: Verdict, question: Int, given: [Decision]) -> Outcome {
 }
 
 pub fn answered_by(given: [Decision], question: Int) -> List<Text> {
+  claim result.strictly_sorted((a, b) => a < b)
+  claim every name: Text {
+    result.has(name)
+      == any decision in given { is_for(decision, question) and decision.reviewer == name }
+  }
+
   reviewers(given, decision => decision.answer_to(question) is not none)
 }
 
 pub fn dropped_by(given: [Decision]) -> List<Text> {
+  claim result.strictly_sorted((a, b) => a < b)
+  claim every name: Text {
+    result.has(name)
+      == any decision in given { decision.ruling is :drop and decision.reviewer == name }
+  }
+
   reviewers(given, decision => decision.ruling is :drop)
 }
 
@@ -67,4 +148,47 @@ fn reviewers(given: [Decision], is_wanted: fn(Decision) -> Bool) -> List<Text> {
   names.sort()
   names.dedup()
   names
+}
+
+// Whether each of the decisions is among the others, wherever it was written.
+spec fn are_among(given: [Decision], others: [Decision]) -> Bool {
+  every one in given {
+    any other in others {
+      one.ruling == other.ruling and one.reviewer == other.reviewer
+    }
+  }
+}
+
+// **Reordering or repeating a record's decisions changes no outcome, and no list of names.**
+pub proof fn order_and_repeats_are_ignored(
+  verdict: Verdict,
+  question: Int,
+  given: [Decision],
+  mixed: [Decision],
+) {
+  require are_among(given, mixed) and are_among(mixed, given)
+
+  claim outcome(verdict, question, given) == outcome(verdict, question, mixed)
+  claim answered_by(given, question) == answered_by(mixed, question)
+  claim dropped_by(given) == dropped_by(mixed)
+
+  if answered_by(given, question) returns names and answered_by(mixed, question) returns others {
+    same_names(names, others)
+  }
+
+  if dropped_by(given) returns names and dropped_by(mixed) returns others {
+    same_names(names, others)
+  }
+}
+
+proof fn same_names(names: [Text], others: [Text]) {
+  require names.strictly_sorted((a, b) => a < b) and others.strictly_sorted((a, b) => a < b)
+  require every name: Text { names.has(name) == others.has(name) }
+
+  claim names == others
+
+  prove every name in names { others.has(name) }
+  prove every name in others { names.has(name) }
+
+  same_members_sorted(names, others, (a, b) => a < b)
 }
