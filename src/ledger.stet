@@ -15,11 +15,88 @@ pub type Ledger {
   pub readonly repeated: Set<u32>,
   pub readonly still_repeated: Set<u32>,  // among the records that aren't dropped
 }
+  claim @by_record.size == @serials.size
+  claim every serial: u32 { @repeated.has(serial) == (@serials.count_of(serial) > 1) }
+  claim every serial: u32 {
+    @still_repeated.has(serial) == (undropped(@serials, @by_record).count_of(serial) > 1)
+  }
+
+pub spec fn is_dropped(given: [Decision]) -> Bool {
+  any decision in given { decision.ruling is :drop }
+}
+
+// The serials, with a none for each record that's dropped.
+pub spec fn undropped(serials: [u32?], by_record: [List<Decision>]) -> [u32?] {
+  range_list(0, serials.size).map(at => {
+    if at < by_record.size and is_dropped(by_record[at]) { none } else { serials[at] }
+  })
+}
+
+spec fn fits_record(decision: Decision, serials: [u32?]) -> Bool {
+  1 <= decision.record <= serials.size and match serials[decision.record - 1] {
+    some(serial) => decision.serial == Int(serial)
+      and if decision.ruling is :drop { serials.count_of(serial) > 1 }
+    none => decision.serial is none and decision.ruling is :drop
+  }
+}
 
 pub fn Ledger.new(take serials: List<u32?>, take given: List<Decision>) -> Ledger {
-  repeated = records.repeated_among(serials.filter_map(serial => serial))
+  // **Each record gets all of its own decisions, and no other record's.**
+  claim if succeeds {
+    result.serials == old serials and every at, own in result.by_record {
+      own == (old given).filter(decision => decision.record == at + 1)
+    }
+  }
+
+  claim (fails InvalidDecision)
+    == any decision in old given { not fits_record(decision, old serials) }
+
+  // **No candidate's sheet is lost to drops.**
+  claim if succeeds {
+    every serial: u32 {
+      if result.serials.has(serial) { undropped(result.serials, result.by_record).has(serial) }
+    }
+  }
+
+  repeated = records.repeated_among(known(serials))
+  by_record = group(given, serials, repeated)
+  left =
+    List.filled_by(serials.size, at => if has_drop(by_record[at]) { none } else { serials[at] })
+  prove left == undropped(serials, by_record)
+
+  kept = Set.of(known(left))
+  if known(serials).first_where(serial => not kept.has(serial)) is some(serial) {
+    fail NoRecordLeft { serial }
+  }
+
+  Ledger { serials, by_record, repeated, still_repeated: records.repeated_among(known(left)) }
+}
+
+fn known(serials: [u32?]) -> List<u32> {
+  claim every serial: u32 { result.count_of(serial) == serials.count_of(serial) }
+  claim every serial: u32 { result.has(serial) == serials.has(serial) }
+
+  serials.filter_map(serial => serial)
+}
+
+fn group(take given: List<Decision>, serials: [u32?], repeated: Set<u32>) -> List<List<Decision>> {
+  proved require every serial: u32 { repeated.has(serial) == (serials.count_of(serial) > 1) }
+
+  claim succeeds == every decision in old given { fits_record(decision, serials) }
+  claim if succeeds {
+    result.size == serials.size and every at, own in result {
+      own == (old given).filter(decision => decision.record == at + 1)
+    }
+  }
+
   var by_record = List.filled(serials.size, List<Decision>())
-  for decision in take given {
+  for done, decision in take given {
+    invariant every earlier in (old given)[..done] { fits_record(earlier, serials) }
+    invariant by_record.size == serials.size
+    invariant every at, own in by_record {
+      own == (old given)[..done].filter(earlier => earlier.record == at + 1)
+    }
+
     if mismatch(decision, serials, repeated) is some(problem) {
       fail InvalidDecision { origin: decision.origin, problem }
     }
@@ -27,19 +104,14 @@ pub fn Ledger.new(take serials: List<u32?>, take given: List<Decision>) -> Ledge
     by_record[decision.record - 1].push(decision)
   }
 
-  kept = List
-    .filled_by(serials.size, at => if has_drop(by_record[at]) { none } else { serials[at] })
-    .filter_map(serial => serial)
-
-  left = Set.of(kept)
-  for found in serials {
-    if found is some(serial) and not left.has(serial) { fail NoRecordLeft { serial } }
-  }
-
-  Ledger { serials, by_record, repeated, still_repeated: records.repeated_among(kept) }
+  by_record
 }
 
-pub fn has_drop(given: [Decision]) -> Bool { given.any(decision => decision.ruling is :drop) }
+pub fn has_drop(given: [Decision]) -> Bool {
+  claim result == is_dropped(given)
+
+  given.any(decision => decision.ruling is :drop)
+}
 
 // An answer's question and letter can't be checked until its sheet is read.
 fn mismatch(decision: Decision, serials: [u32?], repeated: Set<u32>) -> Problem? {

@@ -78,6 +78,19 @@ pub spec fn serials_in(bytes: [u8]) -> [Int] {
   records_in(bytes).map(record => big_endian(record[4..8]))
 }
 
+// Each record number's serial, in order. A run of damage takes one number, and has none.
+pub spec fn numbered_in(bytes: [u8]) -> [u32?] {
+  decreases bytes.size
+
+  if bytes.size == 0 { return [] }
+  if starts_with_record(bytes) {
+    return [bytes.be32(4)] + numbered_in(bytes[record_size(bytes)..])
+  }
+
+  if bytes.size == 1 or starts_with_record(bytes[1..]) { return [none] + numbered_in(bytes[1..]) }
+  numbered_in(bytes[1..])
+}
+
 pub fn first_piece(bytes: [u8]) -> Piece {
   require not bytes.is_empty()
 
@@ -102,12 +115,18 @@ pub fn first_piece(bytes: [u8]) -> Piece {
   // So going on from the end of the piece loses no record.
   spec rest = records_in(bytes[result.size..])
   claim records_in(bytes) == if result.scan is none { rest } else { [bytes[..result.size]] + rest }
+  claim numbered_in(bytes) == [result.scan?.serial] + numbered_in(bytes[result.size..])
 
   if unpack(bytes) is some(record) { return record }
 
   // A damaged header can't be trusted to say where its record ends.
   var size = 1
-  while size < bytes.size and unpack(bytes[size..]) is none { size += 1 }
+  while size < bytes.size and unpack(bytes[size..]) is none {
+    invariant 1 <= size <= bytes.size and numbered_in(bytes[size - 1..]) == numbered_in(bytes)
+
+    size += 1
+  }
+
   Piece { size, scan: none }
 }
 
@@ -136,8 +155,13 @@ pub fn serials(bytes: [u8]) -> List<u32> {
 // Like `serials`, but with a none for each run of damage, so that there's one for each record
 // number.
 pub fn numbered_serials(bytes: [u8]) -> List<u32?> {
+  claim result == numbered_in(bytes)
+
   var found = List<u32?>(), offset = 0
   while offset < bytes.size {
+    invariant 0 <= offset <= bytes.size
+      and found + numbered_in(bytes[offset..]) == numbered_in(bytes)
+
     piece = first_piece(bytes[offset..])
     found.push(piece.scan?.serial)
     offset += piece.size
