@@ -128,8 +128,28 @@ fn add_piece(edit results: Report, scans: [u8], offset: Size, repeated: Set<u32>
   piece.size
 }
 
+// Whether the results have each record before `rest`, and only their undropped serials are final.
+spec fn is_settled_up_to(results: Settlement, book: Ledger, rest: [u8]) -> Bool {
+  results.record_count <= book.serials.size
+    and book.serials[results.record_count..] == records.numbered_in(rest)
+    and every serial: u32 {
+      if settlement.has_serial(results.finals.lines, serial) {
+        ledger.undropped(book.serials, book.by_record)[..results.record_count].has(serial)
+      }
+    }
+}
+
 // The folder is made as `save_results` makes it, so a decision that's refused partway leaves none.
 pub fn save_settlement(scans: [u8], take given: List<Decision>, folder: Path) -> settlement.Totals {
+  // Each record is settled by its own decisions, and the totals are those of the saved tables.
+  claim if succeeds {
+    any settle_batch(bytes, used, _) returned saved {
+      bytes == scans and result == saved.totals and every at, own in used.by_record {
+        own == (old given).filter(decision => decision.record == at + 1)
+      }
+    }
+  }
+
   refuse_if_empty(scans)
 
   book = Ledger.new(records.numbered_serials(scans), given)
@@ -144,9 +164,16 @@ pub fn save_settlement(scans: [u8], take given: List<Decision>, folder: Path) ->
 }
 
 fn settle_batch<E>(scans: [u8], book: Ledger, add_finals: fn([u8]) fails E) -> Settlement {
+  proved require book.serials == records.numbered_in(scans)
+
+  // **No record or damage is left out.**
+  claim if succeeds { result.record_count == records.numbered_in(scans).size }
+
   var results = Settlement.new(), offset = 0
   add_finals(results.take_finals())
   while offset < scans.size {
+    invariant 0 <= offset <= scans.size and is_settled_up_to(results, book, scans[offset..])
+
     offset += settle_piece(edit results, scans[offset..], book)
     add_finals(results.take_finals())
   }
@@ -156,6 +183,31 @@ fn settle_batch<E>(scans: [u8], book: Ledger, add_finals: fn([u8]) fails E) -> S
 
 // Settles the record or the damage at the start of `rest`, and returns its size.
 fn settle_piece(edit results: Settlement, rest: [u8], book: Ledger) -> Size {
+  proved require is_settled_up_to(results, book, rest)
+
+  spec at = old results.record_count
+  spec left = ledger.undropped(book.serials, book.by_record)
+
+  // A sheet that isn't dropped is settled by both readers' readings of it, and its own decisions.
+  claim before Settlement.add_sheet(_, serial, comparison, own) {
+    records.first_piece(rest).scan is some(scan)
+      and serial == scan.serial
+      and last Legacy.read(record) returned previous
+      and record == rest[..records.record_size(rest)]
+      and comparison == review.compare(scan, previous, left.count_of(serial) > 1)
+      and own == book.by_record[at]
+      and not ledger.is_dropped(own)
+  }
+
+  // **Nothing is dropped unless a reviewer said so.**
+  claim before Settlement.add_dropped(_, serial, own) {
+    serial == book.serials[at] and own == book.by_record[at] and ledger.is_dropped(own)
+  }
+
+  claim if succeeds {
+    0 < result <= rest.size and is_settled_up_to(results, book, rest[result..])
+  }
+
   piece = records.first_piece(rest)
   given = book.by_record[results.record_count]
   if piece.scan is some(scan) {
@@ -165,6 +217,10 @@ fn settle_piece(edit results: Settlement, rest: [u8], book: Ledger) -> Size {
     if has_drop(given) {
       results.add_dropped(scan.serial, given)
     } else {
+      prove left[at] == scan.serial
+      prove left == left[..at] + [left[at]] + left[at + 1..]
+      prove if left[..at].has(scan.serial) { left.count_of(scan.serial) > 1 }
+      prove comparison.verdicts[0].reasons.count_of(:repeated_serial) == Int(comparison.is_repeated)
       results.add_sheet(scan.serial, comparison, given)
     }
   } else if has_drop(given) {

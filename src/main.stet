@@ -78,6 +78,14 @@ fn read_scans(scans: Path, folder: Path, expected: SheetCount?) -> u8 {
 }
 
 fn settle_scans(scans: Path, folder: Path, files: [cli.File], expected: SheetCount?) -> u8 {
+  // It exits with 0 exactly when no line is left, and as many sheets are final as were expected.
+  claim if succeeds {
+    any batch.save_settlement(_, _, _) returned saved {
+      result
+        == Int(saved.lines_left > 0 or (expected is some(count) and saved.final_sheets != count))
+    }
+  }
+
   var given = List<Decision>()
   for file in files {
     given.append(decisions.parse(file.text(), io.read(file.path())))

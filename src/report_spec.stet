@@ -29,7 +29,7 @@ spec fn is_queue_of(queue: [Line], answers: [Line]) -> Bool {
     == answers.filter(line => is_in_review(line)).map(line => shared_cells(line))
 }
 
-spec fn spells_answer(cell: Str, answer: Answer?) -> Bool {
+pub spec fn spells_answer(cell: Str, answer: Answer?) -> Bool {
   match answer {
     some(:single(choice)) => cell.size == 1 and cell[0] == 'A' + choice
     some(:blank) => cell == "blank"
@@ -39,7 +39,7 @@ spec fn spells_answer(cell: Str, answer: Answer?) -> Bool {
 }
 
 // The words that README.md explains.
-spec fn reason_word(reason: Reason) -> Text {
+pub spec fn reason_word(reason: Reason) -> Text {
   match reason {
     :changed => "changed"
     :doubtful(:unclear_mark) => "unclear_mark"

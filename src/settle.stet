@@ -15,13 +15,13 @@ pub fn Outcome.answer(self) -> Answer? {
 }
 
 // Whether some decision answers that question, and does so with `answer`.
-pub spec fn gives(given: [Decision], question: Int, answer: Answer) -> Bool {
+spec fn gives(given: [Decision], question: Int, answer: Answer) -> Bool {
   any decision in given {
     decision.ruling is :answer(asked, said) and asked == question and said == answer
   }
 }
 
-pub spec fn is_for(decision: Decision, question: Int) -> Bool {
+spec fn is_for(decision: Decision, question: Int) -> Bool {
   decision.ruling is :answer(asked, _) and asked == question
 }
 
@@ -33,12 +33,7 @@ spec fn is_disputed(given: [Decision], question: Int) -> Bool {
   }
 }
 
-pub spec fn is_outcome_of(
-  found: Outcome,
-  verdict: Verdict,
-  question: Int,
-  given: [Decision],
-) -> Bool {
+spec fn is_outcome_of(found: Outcome, verdict: Verdict, question: Int, given: [Decision]) -> Bool {
   is_decided = any decision in given { is_for(decision, question) }
   is_repeated = verdict.reasons.has(:repeated_serial)
   match found {
@@ -49,6 +44,12 @@ pub spec fn is_outcome_of(
       and (is_repeated or (not is_decided and verdict.reasons.size > 0))
     :disputed => is_disputed(given, question)
   }
+}
+
+pub spec fn is_open(verdict: Verdict, question: Int, given: [Decision]) -> Bool {
+  verdict.reasons.has(:repeated_serial)
+    or is_disputed(given, question)
+    or (verdict.reasons.size > 0 and not any decision in given { is_for(decision, question) })
 }
 
 // Whether it's both readers' undoubted answer or a reviewer's, and no decision contradicts it.
@@ -97,6 +98,7 @@ fn mismatch(
 // The verdict has `repeated_serial` only if another undropped record has its serial.
 pub fn outcome(verdict: Verdict, question: Int, given: [Decision]) -> Outcome {
   claim is_outcome_of(result, verdict, question, given)
+  claim (result.answer() is none) == is_open(verdict, question, given)
 
   // **No answer is made up, or given against a reviewer's decision.**
   claim if result.answer() is some(answer) { may_be_final(answer, verdict, question, given) }

@@ -1,9 +1,12 @@
 // Writes the results of `settle` as three CSV tables, which README.md describes.
+part settlement_spec
+
 import ./decisions { Decision }
-import ./output { Table }
+import ./output { Line, Table }
 import ./reader { Reading }
 import ./report
 import ./review { Comparison, Verdict }
+import ./scan { Answer }
 import ./settle { Outcome }
 
 const final_columns: List<Text> = [
@@ -29,6 +32,25 @@ pub type Settlement {
   pub readonly record_count: Size = 0,
   pub readonly totals: Totals = Totals {},
 }
+  // **Each record is in exactly one table.**
+  claim every record: Int {
+    Int(has_record(@finals.lines, record))
+        + Int(has_record(@queue.lines, record))
+        + Int(has_record(@dropped.lines, record))
+      == Int(1 <= record <= @record_count)
+  }
+
+  // **No serial is final in two records.**
+  claim every one in @finals.lines {
+    every other in @finals.lines {
+      one.size > 2 and other.size > 2 and if one[1] == other[1] { one[0] == other[0] }
+    }
+  }
+
+  // The totals count the lines.
+  claim @totals.final_sheets
+    == range_list(1, @record_count + 1).count(record => has_record(@finals.lines, record))
+  claim @queue.lines.size == @totals.lines_left and @dropped.lines.size == @totals.dropped
 
 pub fn Settlement.new() -> Settlement {
   Settlement {
@@ -44,6 +66,9 @@ pub fn Settlement.take_queue(edit self) -> Text { @queue.take_text() }
 pub fn Settlement.take_dropped(edit self) -> Text { @dropped.take_text() }
 
 pub fn Settlement.add_dropped(edit self, serial: u32?, given: [Decision]) {
+  claim @record_count == old @record_count + 1 and has_record(@dropped.lines, @record_count)
+  claim @finals.lines == old @finals.lines
+
   @record_count += 1
   sheet = serial.map(number => "{number}") else ""
   @dropped.add(["{@record_count}", sheet, settle.dropped_by(given).join(";")])
@@ -51,12 +76,43 @@ pub fn Settlement.add_dropped(edit self, serial: u32?, given: [Decision]) {
 }
 
 pub fn Settlement.add_damage(edit self) {
+  claim @record_count == old @record_count + 1 and has_record(@queue.lines, @record_count)
+  claim @finals.lines == old @finals.lines
+
   @record_count += 1
   @queue.add(report.damage_line("{@record_count}"))
   @totals.lines_left += 1
 }
 
 pub fn Settlement.add_sheet(edit self, serial: u32, comparison: Comparison, given: [Decision]) {
+  proved require comparison.verdicts.size > 0
+  proved require if has_serial(@finals.lines, serial) {
+    comparison.verdicts[0].reasons.has(:repeated_serial)
+  }
+
+  spec is_final = every at, verdict in comparison.verdicts {
+    not settle.is_open(verdict, at + 1, given)
+  }
+
+  claim @record_count == old @record_count + 1
+
+  // **Half a sheet is never final.**
+  claim if is_final {
+    adds(@finals.lines, old @finals.lines, comparison.verdicts.size, "{@record_count}", "{serial}")
+  } else {
+    @finals.lines == old @finals.lines and has_record(@queue.lines, @record_count)
+  }
+
+  claim if is_final {
+    every at, verdict in comparison.verdicts {
+      is_final_line(@finals.lines[old @finals.lines.size + at], at, verdict, given)
+    }
+  }
+
+  claim every other: Int {
+    if has_serial(@finals.lines, other) { other == serial or has_serial(old @finals.lines, other) }
+  }
+
   verdicts = comparison.verdicts
   outcomes = List.filled_by(verdicts.size, at => settle.outcome(verdicts[at], at + 1, given))
   @record_count += 1
@@ -82,7 +138,22 @@ fn add_final_lines(
   outcomes: [Outcome],
   given: [Decision],
 ) {
+  proved require outcomes.size == verdicts.size
+  proved require every at, outcome in outcomes {
+    outcome.answer() is some(answer) and settle.may_be_final(answer, verdicts[at], at + 1, given)
+  }
+
+  claim adds(finals.lines, old finals.lines, verdicts.size, record, serial)
+  claim every at, verdict in verdicts {
+    is_final_line(finals.lines[old finals.lines.size + at], at, verdict, given)
+  }
+
   for at, outcome in outcomes {
+    invariant adds(finals.lines, old finals.lines, at, record, serial)
+    invariant every done in 0..at {
+      is_final_line(finals.lines[old finals.lines.size + done], done, verdicts[done], given)
+    }
+
     finals.add(final_line(record, serial, at, verdicts[at], outcome, given))
   }
 }
@@ -95,6 +166,12 @@ fn final_line(
   outcome: Outcome,
   given: [Decision],
 ) -> [Text; 6] {
+  claim result[0] == record and result[1] == serial
+  claim if outcome.answer() is some(answer)
+      and settle.may_be_final(answer, verdict, at + 1, given) {
+    is_final_line(result, at, verdict, given)
+  }
+
   [
     record,
     serial,
@@ -112,7 +189,23 @@ fn add_open_lines(
   comparison: Comparison,
   outcomes: [Outcome],
 ) {
+  claim adds(
+    queue.lines,
+    old queue.lines,
+    outcomes.count(outcome => outcome.answer() is none),
+    record,
+    serial,
+  )
+
   for at, outcome in outcomes {
+    invariant adds(
+      queue.lines,
+      old queue.lines,
+      outcomes[..at].count(done => done.answer() is none),
+      record,
+      serial,
+    )
+
     if outcome.answer() is none {
       queue.add(open_line(record, serial, comparison.reading, at, comparison.verdicts[at], outcome))
     }
@@ -127,6 +220,8 @@ fn open_line(
   verdict: Verdict,
   outcome: Outcome,
 ) -> [Text; 8] {
+  claim result[0] == record and result[1] == serial and is_open_line(result, at, verdict, outcome)
+
   var reasons = verdict.reasons.map(report.reason_name)
   if outcome is :disputed { reasons.push("disputed") }
 
