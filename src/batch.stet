@@ -172,6 +172,7 @@ fn settle_batch<E>(scans: [u8], book: Ledger, add_finals: fn([u8]) fails E) -> S
   var results = Settlement.new(), offset = 0
   add_finals(results.take_finals())
   while offset < scans.size {
+    // This pass and the ledger's number the records alike, so each gets its own decisions.
     invariant 0 <= offset <= scans.size and is_settled_up_to(results, book, scans[offset..])
 
     offset += settle_piece(edit results, scans[offset..], book)

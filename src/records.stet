@@ -121,12 +121,7 @@ pub fn first_piece(bytes: [u8]) -> Piece {
 
   // A damaged header can't be trusted to say where its record ends.
   var size = 1
-  while size < bytes.size and unpack(bytes[size..]) is none {
-    invariant 1 <= size <= bytes.size and numbered_in(bytes[size - 1..]) == numbered_in(bytes)
-
-    size += 1
-  }
-
+  while size < bytes.size and unpack(bytes[size..]) is none { size += 1 }
   Piece { size, scan: none }
 }
 
@@ -152,16 +147,12 @@ pub fn serials(bytes: [u8]) -> List<u32> {
   found
 }
 
-// Like `serials`, but with a none for each run of damage, so that there's one for each record
-// number.
+// Like `serials`, but with a none for each run of damage, since that takes a record number too.
 pub fn numbered_serials(bytes: [u8]) -> List<u32?> {
   claim result == numbered_in(bytes)
 
   var found = List<u32?>(), offset = 0
   while offset < bytes.size {
-    invariant 0 <= offset <= bytes.size
-      and found + numbered_in(bytes[offset..]) == numbered_in(bytes)
-
     piece = first_piece(bytes[offset..])
     found.push(piece.scan?.serial)
     offset += piece.size

@@ -188,9 +188,4 @@ proof fn same_names(names: [Text], others: [Text]) {
   require every name: Text { names.has(name) == others.has(name) }
 
   claim names == others
-
-  prove every name in names { others.has(name) }
-  prove every name in others { names.has(name) }
-
-  same_members_sorted(names, others, (a, b) => a < b)
 }

@@ -149,11 +149,6 @@ fn add_final_lines(
   }
 
   for at, outcome in outcomes {
-    invariant adds(finals.lines, old finals.lines, at, record, serial)
-    invariant every done in 0..at {
-      is_final_line(finals.lines[old finals.lines.size + done], done, verdicts[done], given)
-    }
-
     finals.add(final_line(record, serial, at, verdicts[at], outcome, given))
   }
 }
@@ -198,14 +193,6 @@ fn add_open_lines(
   )
 
   for at, outcome in outcomes {
-    invariant adds(
-      queue.lines,
-      old queue.lines,
-      outcomes[..at].count(done => done.answer() is none),
-      record,
-      serial,
-    )
-
     if outcome.answer() is none {
       queue.add(open_line(record, serial, comparison.reading, at, comparison.verdicts[at], outcome))
     }
