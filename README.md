@@ -3,7 +3,8 @@
 Reads an exam board's packed answer sheet scans, in place of the old fixed-threshold C reader. It
 notices reversed sheets and missing rows, and tells marks from erasures by each sheet's own pencil
 strength. The old reader, in legacy/, runs on every record too. An answer that's doubtful, or isn't
-the old reader's, goes to a review queue.
+the old reader's, goes to a review queue, and `settle` turns the reviewers' decisions into final
+answers.
 
 ## Running it
 
@@ -59,6 +60,45 @@ The demo's review.csv:
 | `repeated_serial` | Another record in the file has this serial, so every question of each is in review. It may be a second scan, or two candidates with one serial. Damaged bytes have no serial. |
 | `damaged_record` | These bytes aren't a record. Look for the sheets that are absent, and scan them again. |
 
+## Settling
+
+Reviewers add the columns `decision` and `reviewer` to a copy of review.csv, and save it as CSV.
+`settle` reads the scans again, applies the decisions and makes a new folder, as `read` does. Give
+each run all the decisions so far. Its review.csv is the next round's queue.
+
+    tmp/sheetscan settle tmp/scans.omr tmp/round1 demo/decisions.csv --expect 4
+
+A file's header must name `record`, `sheet`, `question`, `decision` and `reviewer` once each, in any
+order. Other columns, spaces around a cell and lines with no decision are ignored.
+
+| Decision, in either case | Is for |
+|-|-|
+| A letter on the form, `blank` or `multiple` | A question that `read` sends to review. |
+| `drop` | A record whose serial is repeated, or a run of damage. It sets the whole record aside. |
+
+Decisions that agree settle a question. If two differ it stays open, with `disputed` as its last
+reason. Every question stays open while two undropped records share a serial. So to mend a bad scan,
+append a fresh one, which keeps the other records' numbers, and drop the first. A sheet is final only
+when none of its questions is open.
+
+| File | Has a line for | With |
+|-|-|-|
+| final.csv | each question of each final sheet | the `answer`, the `old_reader`'s, and who it was `decided_by`, if anyone |
+| review.csv | each open question, and each undropped run of damage | `read`'s columns |
+| dropped.csv | each dropped record | who it was `decided_by` |
+
+`decided_by` has each reviewer once, in byte order, joined by `;`. Names aren't escaped for a
+spreadsheet, so import that column as text.
+
+| Exit code | Means |
+|-|-|
+| 0 | No line is left to review and, with `--expect N`, exactly N sheets are final. |
+| 1 | The results are saved, but a line is left, or the number of final sheets isn't the one expected. |
+| 2 | As for `read`, or a decision was refused, or every record of a serial was dropped. No folder is made, and the message names the file and line, or the sheet. |
+| 101 | As for `read`. |
+
+It takes up to twice as long as `read`, and about 200 bytes more memory for each decision.
+
 ## Limits
 
 - The record and the printed form are made up, and legacy/omr.h describes them. The darkness limits
@@ -69,7 +109,7 @@ The demo's review.csv:
   one. Both readers read it backward, and its wrong answers are accepted.
 - Dark erasures on a sheet with no real mark look like a light pencil, so they're accepted wherever
   the old reader takes them for marks too.
-- `read` doesn't score, and never takes an answer key.
+- Neither `read` nor `settle` scores, or takes an answer key.
 
 ## How sure it is
 
@@ -93,21 +133,34 @@ exact words.
 - **Review.** An answer is accepted exactly when it isn't in doubt, it's the old reader's too, the
   readers have the same raw values for that record, the sheet has its first and last rows, and no
   other record in the file has its serial.
-- **Serials.** No line of answers accepts one for a serial that's on two or more records. A repeat
-  changes neither how a sheet is read nor either reader's answers, and only adds a last reason.
+- **Serials.** No line of `read`'s answers accepts one for a serial that's on two or more records. A
+  repeat changes neither how a sheet is read nor either reader's answers, and only adds a last
+  reason.
 - **Reasons.** A question gets each reason that's true of it and no other, but just one fault of its
   sheet, `may_be_shifted` only if its own row was read, and just the first of the doubts
   `unknown_pencil`, `multiple_marks`, `unclear_mark`, `lone_erasure` and `uneven_paper`. It's
   `changed` exactly when both readers have an answer and they differ. Where raw values differ, the
   old one's is left out.
-- **Tables.** Each question of each record has one line of answers, in order, with its verdict and
-  both readers' answers. The queue has just the lines in review, with their reasons, and the runs of
-  damage. Each record and run of damage has one line of sheets.
-- **Totals.** The sheets read are the file's records, and the answers accepted and to review add up
-  to their questions. The sheets with a repeated serial are all the records that share one.
+- **Tables** of `read`. Each question of each record has one line of answers, in order, with its
+  verdict and both readers' answers. The queue has just the lines in review, with their reasons, and
+  the runs of damage. Each record and run of damage has one line of sheets.
+- **Totals** of `read`. The sheets read are the file's records, and the answers accepted and to
+  review add up to their questions. The sheets with a repeated serial are all the records that share
+  one.
 - **Exit code.** A `read` that saves its results chooses 0 exactly when every byte is in a record,
   the totals count no sheet whose raw values differ, the records' serials all differ and, with
   `--expect N`, there are N records. It never chooses 0 for a file with no record.
+- **Final answers.** Each is both readers' undoubted answer, or one that a named reviewer gave for
+  that record and question, and no decision contradicts it. An undropped sheet has all its questions
+  in final.csv if none is open, and otherwise none of them. A question is open exactly when its
+  serial is still repeated, two decisions differ, or it has a reason for review and no decision.
+- **Settled records.** Each record is in exactly one of `settle`'s tables, and no serial is final in
+  two records. None is dropped without a decision to drop it, and each serial has a record with
+  none.
+- **Order.** Reordering or repeating a record's decisions changes neither how a question is settled,
+  nor the list of who decided it. That the whole folder is then the same is only tested.
+- **Exit code of `settle`.** One that saves its results chooses 0 exactly when its queue has no line
+  and, with `--expect N`, final.csv has N records.
 - **Odd input** can't crash or hang the new reader as it unpacks, judges and compares a sheet.
 
 The proofs stop at the text of each table, and at the totals as numbers. They take the claims of
@@ -121,6 +174,9 @@ file or anything else. The command takes no answer key.
 
 **Only tested:**
 - The C code, the command line, the listing and `pack`.
+- Reading the files of decisions, and that a bad one ends the run with its message and no folder.
+- In `settle`'s tables: which lines an open sheet gets, a dropped record's `sheet`, and the cells
+  `decided_by`. In its totals: the sheets open, the answers decided and the lines disputed.
 - That an empty file gets exit code 2, and no folder.
 - The tables' headers, the cells `darkness` and `erased`, and a sheet's cells from `state` to
   `pencil`.
@@ -130,4 +186,5 @@ file or anything else. The command takes no answer key.
 - Saving each table in its own file, making the folder whole or not at all, and printing the totals.
 
 The tests compare the two unpackers on generated and damaged records, compare every cell and total
-with a plain model (src/model.tests), and run a simulated sitting whose true answers are known.
+with plain models (src/model.tests and src/settle_model.tests), and read and settle a simulated
+sitting whose true answers are known.
