@@ -432,6 +432,20 @@ test "a bad scan is mended by appending a fresh one and dropping the first" with
   })
 }
 
+test "a question that was in review only for its serial can still be decided after the drop"
+    with scenarios {
+  with_tool(() => {
+    write_scans([samples.seven_abc(), samples.seven_aba()])
+    write_decisions("one.csv", ["1,7,,drop,R1", "2,7,3,C,R1"])
+    expect run_command("settle scans out one.csv").exit_code == 0
+    expect table_lines("out/final.csv") == ["2,7,1,A,A,", "2,7,2,B,B,", "2,7,3,C,A,R1"]
+
+    write_decisions("two.csv", ["2,7,3,A,R2"])
+    expect run_command("settle scans again one.csv two.csv").exit_code == 1
+    expect table_lines("again/review.csv") == ["2,7,3,disputed,A,A,54 9 4,"]
+  })
+}
+
 test "two undropped records of a serial stay open, decided or not" with scenarios {
   with_tool(() => {
     write_scans([samples.seven_abc(), samples.seven_abc(), samples.seven_aba()])
@@ -555,7 +569,14 @@ test "two settlements into one folder never mix" with scenarios {
 data Vote { question: model.Index, word: model.Index, reviewer: model.Index }
 
 // A sheet, and what the reviewers try to decide about it and any damage before it.
-data Reviewed { form: model.Form, follows_damage: Bool, is_worked_through: Bool, votes: [Vote?; 3] }
+data Reviewed {
+  form: model.Form,
+  is_clear: Bool,
+  is_dropped_if_rescanned: Bool,
+  follows_damage: Bool,
+  is_worked_through: Bool,
+  votes: [Vote?; 3],
+}
 
 fn Vote.line(self, record: Size, sheet: Str) -> Line {
   Line {
@@ -574,7 +595,7 @@ fn table_cells(path: Str) -> List<List<Text>> {
 // Saves and reads the scans, which share four serials, and returns the decisions to try on them.
 fn read_reviewed(sheets: [Reviewed]) -> (Tables, List<Line>) {
   var file = List<u8>(), lines = List<Line>(), letters = Map<Text, Text>(), record = 0
-  for sheet in sheets {
+  for at, sheet in sheets {
     votes = sheet.votes.filter_map(vote => vote)
     if sheet.follows_damage {
       record += 1
@@ -583,7 +604,29 @@ fn read_reviewed(sheets: [Reviewed]) -> (Tables, List<Line>) {
     }
 
     record += 1
-    form = model.Form { ..sheet.form, serial: sheet.form.serial % 4 }
+    var form = model.Form { ..sheet.form, serial: sheet.form.serial % 4 }
+    if sheet.is_clear {
+      marked = model.Question { paper: 2, mark: (0, 0), stray: none }
+      form = model.Form {
+        ..form,
+        pencil: 50,
+        fate: :upright,
+        lost_rows: [],
+        questions: [marked; 8],
+      }
+    }
+
+    is_rescanned = sheets[at + 1..].any(later => later.form.serial % 4 == form.serial)
+    if is_rescanned and sheet.is_dropped_if_rescanned {
+      lines.push(Line {
+        record: "{record}",
+        sheet: "{form.serial}",
+        question: "",
+        decision: "drop",
+        reviewer: "R3",
+      })
+    }
+
     file.append(Legacy.pack(form.scan()))
     letters["{record}"] = "ABCDEFGH"[..form.choices]
     lines.append(votes.map(vote => vote.line(record, "{form.serial}")))
