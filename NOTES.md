@@ -2,11 +2,11 @@
 
 ## Open questions about the spec
 
-- Will anyone open final.csv or dropped.csv in a spreadsheet? They're taken to be for programs, so
-  `decided_by` has each name exactly as it was given. A spreadsheet would run one that starts with
-  `=` as a formula, and one that has a `;` looks like two. review.csv never holds a reviewer's text.
-- Should `settle` exit with 0 when the scans are nothing but damage, and that's dropped? It does,
-  since no line is left, though `read` never does for a file with no record. `--expect` catches it.
+- Should a correction be refused if it gives a serial that another undropped record has, as scanned
+  or as corrected? It's allowed, and by rules 7 and 10 both stay open with `repeated_serial`, until
+  the correction is taken out of the files or its record is dropped. That can reopen a final sheet,
+  and what may be decided for that one still goes by `read`: if its serial wasn't repeated there, it
+  can't be dropped or corrected, and an answer that `read` accepted can't be decided.
 
 ## Rules that must always hold
 
@@ -18,14 +18,18 @@
 5. A doubtful answer goes to a person. An erasure is never taken over a darker mark.
 6. No sheet or question is dropped silently: each is answered, is in the review queue, or is in a
    record that a named reviewer dropped.
-7. No answer is accepted from a record whose serial is on another undropped record in the file.
+7. No answer is accepted from a record whose serial, after any corrections, is on another undropped
+   record in the file.
 8. With `--expect N`, exit 0 means that exactly N sheets were read, or for `settle` are final, all
    with different serials.
 9. Every final answer is either both readers' undoubted answer, or one that a named reviewer gave
    for that very record and question, and that no decision contradicts.
-10. Each record is in exactly one of `settle`'s three tables, and no serial is final twice. Half a
-    sheet is never final.
+10. Each record is in exactly one of `settle`'s final.csv, review.csv and dropped.csv, and no serial
+    is final twice. Half a sheet is never final.
 11. Reordering or repeating decisions, within or between files, never changes the results.
+12. A sheet is final under a serial other than its scanned one only if a named reviewer gave that
+    serial for that very record.
+13. A correction never changes how any marks are read.
 
 ## Other rules
 
@@ -56,7 +60,10 @@
   refused, since an unquoted comma may have moved its cells.
 - `record`, `sheet` and `question` are plain digits, and `007` is 7. A reviewer's name has to be
   UTF-8, and names that differ in case are different reviewers. Any white space counts as a space.
-- An answer for a dropped record is checked like any other, before it's set aside.
+- An answer or a correction for a dropped record is checked like any other, before it's set aside.
+- A correction may give a record its own scanned serial. The record then keeps that serial, and
+  still shares it with any other that does. It has a line in serials.csv.
+- Only a record that was scanned with a serial can keep it. One that's corrected to it doesn't count.
 - A refusal names one bad line, which may not be the first. `line N` is the line of the file on which
   that row starts, counting the header, blank lines and line breaks inside quotes.
 - A question can be `disputed` while its serial is still repeated, and by one reviewer alone. The
