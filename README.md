@@ -87,8 +87,8 @@ when none of its questions is open.
 | review.csv | each open question, and each undropped run of damage | `read`'s columns |
 | dropped.csv | each dropped record | who it was `decided_by` |
 
-`decided_by` has each reviewer once, in byte order, joined by `;`. Names aren't escaped for a
-spreadsheet, so import that column as text.
+`decided_by` has each reviewer once, in byte order, joined by `;`. The tables are opened in
+spreadsheets, so a name that contains `;`, or starts with `=`, `+`, `-` or `@`, is refused.
 
 | Exit code | Means |
 |-|-|

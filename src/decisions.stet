@@ -9,7 +9,10 @@ import unicode
 import ./scan { Answer }
 
 pub type Ruling = answer(question: Int, Answer) | drop
-pub type Reviewer = Text where it.size > 0
+
+// The tables join names with `;`, and a spreadsheet would run one that starts like a formula.
+pub type Reviewer = Text
+  where it.size > 0 and not it.has(';') and it[0] is not '=' | '+' | '-' | '@'
 
 // Where a decision was written. A file's decisions all share one copy of its name.
 pub data Origin { file: Frozen<Text>, line: Size }
@@ -27,6 +30,7 @@ pub table Problem | message: LogLine {
   too_many_cells  | "there are more cells than the header has"
   bad_decision    | "a decision is a letter on the record's form, blank, multiple or drop"
   no_reviewer     | "a decision needs a reviewer"
+  unsafe_name     | "a reviewer's name can't contain ; or start with =, +, - or @"
   not_utf8        | "the reviewer's name isn't UTF-8"
   no_such_record  | "the scans have no such record"
   wrong_sheet     | "the sheet must be the record's serial, or empty for damage"
@@ -117,7 +121,9 @@ fn parse_row(row: [Text], columns: Columns, origin: Origin) -> Decision {
   sheet = cell(row, columns.sheet)
   serial: Int? = if sheet == "" { none } else { number(sheet, :wrong_sheet) }
   ruling = parse_ruling(cell(row, columns.decision).lower_ascii(), cell(row, columns.question))
-  reviewer = Reviewer.of(cell(row, columns.reviewer)) else fail Problem.no_reviewer
+  name = cell(row, columns.reviewer)
+  if name == "" { fail Problem.no_reviewer }
+  reviewer = Reviewer.of(name) else fail Problem.unsafe_name
   Decision { record, serial, ruling, reviewer, origin }
 }
 

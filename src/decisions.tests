@@ -84,8 +84,24 @@ test "another encoding is ignored in a note, and refused in a name" {
   expect_refusal(concat(["{heading}\n1,7,3,C,", latin1]), 2, :not_utf8)
 }
 
-test "any name is read back, beside any note" (name: Text, note: Text) {
+test "a name can't look like a formula or like two names, even behind spaces or quotes" {
+  name = each("=R1", "+R1", "-", "@R1", " \t\u{a0}=R1", "\"\r\n=R1\"", "R1;R2", ";", `"R1;"`)
+  expect_refusal("{heading}\n1,7,3,{each("C", "drop")},{name}\n", 2, :unsafe_name)
+  expect parse("one.csv", "{heading}\n1,7,3,,{name}\n") == []
+}
+
+test "a formula's sign is allowed later in a name" {
+  name = each("R=1", "R+", "Mary-Ann", "ann@board")
+  expect parse("one.csv", "{heading}\n1,7,3,C,{name}\n") == [third_is_c(name, 2)]
+}
+
+test "any name without a semicolon is read back, beside any note" (name: Text, note: Text) {
   var writer = csv.Writer.for_programs(',')
   writer.write_row([note, "1", "7", "3", "C", "<{name}>"])
-  expect parse("one.csv", "note,{heading}\n{writer.take_text()}") == [third_is_c("<{name}>", 2)]
+  text = "note,{heading}\n{writer.take_text()}"
+  if name.contains(";") {
+    expect_refusal(text, 2, :unsafe_name)
+  } else {
+    expect parse("one.csv", text) == [third_is_c("<{name}>", 2)]
+  }
 }

@@ -516,6 +516,16 @@ test "a letter that's off the form is refused, even for a dropped record" with s
   })
 }
 
+test "a name that a spreadsheet would run is refused" with scenarios {
+  with_tool(() => {
+    write_scans([samples.seven_unclear()])
+    write_decisions("one.csv", ["1,7,3,C,R=1", "1,7,3,C, =R2"])
+    expect run_command("settle scans out one.csv")
+      == refusal(`"one.csv": line 3: a reviewer's name can't contain ; or start with =, +, - or @`)
+    expect not io.exists("out")
+  })
+}
+
 test "a sheet whose raw values differ is final only once a person has answered it all"
     with scenarios {
   with_tool(() => {
