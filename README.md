@@ -92,8 +92,8 @@ spreadsheets, so a name that contains `;`, or starts with `=`, `+`, `-` or `@`, 
 
 | Exit code | Means |
 |-|-|
-| 0 | No line is left to review and, with `--expect N`, exactly N sheets are final. |
-| 1 | The results are saved, but a line is left, or the number of final sheets isn't the one expected. |
+| 0 | No line is left to review, a sheet is final and, with `--expect N`, exactly N are. |
+| 1 | The results are saved, but a line is left, no sheet is final, or the number of final sheets isn't the one expected. |
 | 2 | As for `read`, or a decision was refused, or every record of a serial was dropped. No folder is made, and the message names the file and line, or the sheet. |
 | 101 | As for `read`. |
 

@@ -78,11 +78,15 @@ fn read_scans(scans: Path, folder: Path, expected: SheetCount?) -> u8 {
 }
 
 fn settle_scans(scans: Path, folder: Path, files: [cli.File], expected: SheetCount?) -> u8 {
-  // It exits with 0 exactly when no line is left, and as many sheets are final as were expected.
+  // It exits with 0 exactly when no line is left, a sheet is final, and as many are as were
+  // expected.
   claim if succeeds {
     any batch.save_settlement(_, _, _) returned saved {
-      result
-        == Int(saved.lines_left > 0 or (expected is some(count) and saved.final_sheets != count))
+      result == Int(
+        saved.lines_left > 0
+          or saved.final_sheets == 0
+          or (expected is some(count) and saved.final_sheets != count)
+      )
     }
   }
 
@@ -102,7 +106,7 @@ fn settle_scans(scans: Path, folder: Path, files: [cli.File], expected: SheetCou
     if totals.final_sheets != count { return 1 }
   }
 
-  if totals.lines_left > 0 { 1 } else { 0 }
+  if totals.lines_left > 0 or totals.final_sheets == 0 { 1 } else { 0 }
 }
 
 // Nothing is printed unless the whole listing is valid.

@@ -472,6 +472,16 @@ test "dropped damage isn't one of the sheets expected" with scenarios {
   })
 }
 
+test "settle exits with 1 if no sheet is final, though no line is left" with scenarios {
+  with_tool(() => {
+    write_file("scans", "not a record")
+    write_decisions("one.csv", ["1,,,drop,R1"])
+    expect run_command("settle scans out one.csv")
+      == CommandResult { exit_code: 1, stdout: settled(final: 0, dropped: 1) }
+    expect table_lines("out/dropped.csv") == ["1,,R1"]
+  })
+}
+
 test "dropping every record of a serial is refused, even from two files" with scenarios {
   with_tool(() => {
     write_scans([samples.seven_abc(), samples.eight_cab(), samples.seven_aba()])
@@ -663,7 +673,7 @@ fn read_reviewed(sheets: [Reviewed]) -> (Tables, List<Line>) {
 fn expect_settled(folder: Str, files: Str, modeled: settle_model.Results?) {
   outcome = run_command("settle scans {folder} {files}")
   if modeled is some(expected) {
-    exit_code: u8 = if expected.queue.is_empty() { 0 } else { 1 }
+    exit_code: u8 = if expected.queue.is_empty() and not expected.finals.is_empty() { 0 } else { 1 }
     expect outcome == CommandResult { exit_code, stdout: expected.totals() }
     expect table_lines("{folder}/final.csv") == expected.finals
     expect table_lines("{folder}/review.csv") == expected.queue
