@@ -195,7 +195,7 @@ fn settle_piece(edit results: Settlement, rest: [u8], book: Ledger) -> Size {
       and serial == scan.serial
       and last Legacy.read(record) returned previous
       and record == rest[..records.record_size(rest)]
-      and comparison == review.compare(scan, previous, left.count_of(serial) > 1)
+      and comparison == review.compare(scan, previous, left.count_of(left[at]) > 1)
       and own == book.by_record[at]
       and not ledger.is_dropped(own)
   }
@@ -213,14 +213,15 @@ fn settle_piece(edit results: Settlement, rest: [u8], book: Ledger) -> Size {
   given = book.by_record[results.record_count]
   if piece.scan is some(scan) {
     previous = Legacy.read(rest[..piece.size])
-    comparison = review.compare(scan, previous, book.still_repeated.has(scan.serial))
+    serial = ledger.correction(given) else scan.serial
+    comparison = review.compare(scan, previous, book.still_repeated.has(serial))
     settle.check(given, comparison.verdicts, scan.choices, book.repeated.has(scan.serial))
     if has_drop(given) {
       results.add_dropped(scan.serial, given)
     } else {
-      prove left[at] == scan.serial
+      prove left[at] == serial
       prove left == left[..at] + [left[at]] + left[at + 1..]
-      prove if left[..at].has(scan.serial) { left.count_of(scan.serial) > 1 }
+      prove if left[..at].has(serial) { left.count_of(serial) > 1 }
       prove comparison.verdicts[0].reasons.count_of(:repeated_serial) == Int(comparison.is_repeated)
       results.add_sheet(scan.serial, comparison, given)
     }

@@ -4,11 +4,12 @@
 //     record,sheet,question,decision,reviewer
 //     1,7,3,C,R1
 //     2,,,drop,R2
+//     3,7,,serial 9,R1
 import csv
 import unicode
 import ./scan { Answer }
 
-pub type Ruling = answer(question: Int, Answer) | drop
+pub type Ruling = answer(question: Int, Answer) | drop | serial(u32)
 
 // The tables join names with `;`, and a spreadsheet would run one that starts like a formula.
 pub type Reviewer = Text
@@ -17,7 +18,7 @@ pub type Reviewer = Text
 // Where a decision was written. A file's decisions all share one copy of its name.
 pub data Origin { file: Frozen<Text>, line: Size }
 
-// Records and questions count from 1, as in the tables. Damage has no serial.
+// Records and questions count from 1, as in the tables. `serial` is as scanned. Damage has none.
 pub data Decision { record: Int, serial: Int?, ruling: Ruling, reviewer: Reviewer, origin: Origin }
 
 pub fn Decision.answer_to(self, question: Int) -> Answer? {
@@ -28,7 +29,8 @@ pub table Problem | message: LogLine {
   bad_csv         | "a quote or a CR is out of place, or a quote isn't closed"
   bad_header      | "the header must name record, sheet, question, decision and reviewer once each"
   too_many_cells  | "there are more cells than the header has"
-  bad_decision    | "a decision is a letter on the record's form, blank, multiple or drop"
+  bad_decision    | "a decision is a letter on the record's form, blank, multiple, drop or serial N"
+  bad_serial      | "serial takes one space, and then plain digits from 0 to 4294967295"
   no_reviewer     | "a decision needs a reviewer"
   unsafe_name     | "a reviewer's name can't contain ; or start with =, +, - or @"
   not_utf8        | "the reviewer's name isn't UTF-8"
@@ -36,6 +38,7 @@ pub table Problem | message: LogLine {
   wrong_sheet     | "the sheet must be the record's serial, or empty for damage"
   not_in_review   | "that isn't a question that was sent to review"
   cannot_drop     | "only damage, or a record whose serial is repeated, can be dropped"
+  cannot_correct  | "only a record whose scanned serial is repeated can be given another"
 }
 
 pub data InvalidDecision { origin: Origin, problem: Problem }
@@ -128,6 +131,10 @@ fn parse_row(row: [Text], columns: Columns, origin: Origin) -> Decision {
 }
 
 fn parse_ruling(word: Str, question: Str) -> Ruling {
+  if word.strip_prefix("serial ") is some(digits) {
+    return :serial(u32.of(number(digits, :bad_serial)) else fail Problem.bad_serial)
+  }
+
   answer: Answer = match word {
     "drop" => return :drop
     "blank" => :blank

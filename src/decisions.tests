@@ -16,12 +16,24 @@ fn third_is_c(reviewer: Reviewer, line: Size) -> Decision {
 }
 
 test parse_ruling {
-  "a", "1"          => :answer(1, :single(0))
-  "h", "200"        => :answer(200, :single(7))
-  "blank", "03"     => :answer(3, :blank)
-  "multiple", "3"   => :answer(3, :multiple)
-  "drop", ""        => :drop
-  "drop", "any one" => :drop
+  "a", "1"                             => :answer(1, :single(0))
+  "h", "200"                           => :answer(200, :single(7))
+  "blank", "03"                        => :answer(3, :blank)
+  "multiple", "3"                      => :answer(3, :multiple)
+  "drop", ""                           => :drop
+  "drop", "any one"                    => :drop
+  "serial 0", ""                       => :serial(0)
+  "serial 4294967295", "any one"       => :serial(4294967295)
+  "serial 0000000000000000000009", "1" => :serial(9)
+}
+
+test "a serial is one space and then plain digits that fit a record" {
+  digits =
+    each(" 9", "+9", "-0", "9.0", "1_0", "0x9", "9 9", "٩", "4294967296", "18446744073709551625")
+  expect_refusal("{heading}\n1,7,,serial {digits},R1\n", 2, :bad_serial)
+  for word in ["serial ", "serial9", "serial\t9", "serial\u{a0}9"] {
+    expect_refusal("{heading}\n1,7,,{word},R1\n", 2, :bad_decision)
+  }
 }
 
 test "a spreadsheet's quotes, line endings and byte order mark are allowed" {

@@ -1,11 +1,20 @@
-// Files each decision under its record, and works out which serials are left after the drops.
+// Files each decision under its record, and works out which serials are left after the drops and
+// the corrections.
 import ./decisions { Decision, InvalidDecision, Problem }
 import ./records
 
 pub data NoRecordLeft { serial: u32 }
 
 pub NoRecordLeft is Shown {
-  fn text(self) -> LogLine { "every record of sheet {@serial} is dropped" }
+  fn text(self) -> LogLine {
+    "every record of sheet {@serial} is dropped or given another serial"
+  }
+}
+
+pub data CorrectionsDiffer { record: Int }
+
+pub CorrectionsDiffer is Shown {
+  fn text(self) -> LogLine { "record {@record} is given two different serials" }
 }
 
 // Each list has an item for each record number, from 1 on. Damage has no serial.
@@ -13,7 +22,7 @@ pub type Ledger {
   pub readonly serials: List<u32?>,
   pub readonly by_record: List<List<Decision>>,
   pub readonly repeated: Set<u32>,
-  pub readonly still_repeated: Set<u32>,  // among the records that aren't dropped
+  pub readonly still_repeated: Set<u32>,  // among the records that aren't dropped, as corrected
 }
   claim @by_record.size == @serials.size
   claim every serial: u32 { @repeated.has(serial) == (@serials.count_of(serial) > 1) }
@@ -25,17 +34,38 @@ pub spec fn is_dropped(given: [Decision]) -> Bool {
   any decision in given { decision.ruling is :drop }
 }
 
-// The serials, with a none for each record that's dropped.
+pub spec fn gives_serial(given: [Decision], serial: Int) -> Bool {
+  any decision in given { decision.ruling is :serial(said) and said == serial }
+}
+
+pub spec fn corrections_agree(given: [Decision]) -> Bool {
+  every one in given {
+    every other in given {
+      if one.ruling is :serial(said) and other.ruling is :serial(also) { said == also }
+    }
+  }
+}
+
+pub spec fn correction_in(given: [Decision]) -> u32? {
+  first = try given.first_where(decision => decision.ruling is :serial(_))
+  if first.ruling is :serial(said) { said } else { none }
+}
+
+spec fn serial_after(scanned: u32?, given: [Decision]) -> u32? {
+  if is_dropped(given) { none } else { correction_in(given) else scanned }
+}
+
+// The serials as corrected, with a none for each record that's dropped.
 pub spec fn undropped(serials: [u32?], by_record: [List<Decision>]) -> [u32?] {
   range_list(0, serials.size).map(at => {
-    if at < by_record.size and is_dropped(by_record[at]) { none } else { serials[at] }
+    if at < by_record.size { serial_after(serials[at], by_record[at]) } else { serials[at] }
   })
 }
 
 spec fn fits_record(decision: Decision, serials: [u32?]) -> Bool {
   1 <= decision.record <= serials.size and match serials[decision.record - 1] {
     some(serial) => decision.serial == Int(serial)
-      and if decision.ruling is :drop { serials.count_of(serial) > 1 }
+      and if decision.ruling is :drop | :serial(_) { serials.count_of(serial) > 1 }
     none => decision.serial is none and decision.ruling is :drop
   }
 }
@@ -51,20 +81,33 @@ pub fn Ledger.new(take serials: List<u32?>, take given: List<Decision>) -> Ledge
   claim (fails InvalidDecision)
     == any decision in old given { not fits_record(decision, old serials) }
 
-  // **No candidate's sheet is lost to drops.**
+  claim if succeeds {
+    every own in result.by_record { corrections_agree(own) }
+  }
+
+  // **No candidate's sheet is lost to drops or corrections.**
   claim if succeeds {
     every serial: u32 {
-      if result.serials.has(serial) { undropped(result.serials, result.by_record).has(serial) }
+      if result.serials.has(serial) {
+        any at, scanned in result.serials {
+          scanned == serial and undropped(result.serials, result.by_record)[at] == serial
+        }
+      }
     }
   }
 
   repeated = records.repeated_among(known(serials))
   by_record = group(given, serials, repeated)
-  left =
-    List.filled_by(serials.size, at => if has_drop(by_record[at]) { none } else { serials[at] })
+  if by_record.find_where(own => has_two_corrections(own)) is some(at) {
+    fail CorrectionsDiffer { record: at + 1 }
+  }
+
+  left = List.filled_by(serials.size, at => serial_left(serials[at], by_record[at]))
   prove left == undropped(serials, by_record)
 
-  kept = Set.of(known(left))
+  // A record that's corrected to a serial can't stand in for those that were scanned with it.
+  unchanged = List.filled_by(left.size, at => if left[at] == serials[at] { left[at] } else { none })
+  kept = Set.of(known(unchanged))
   if known(serials).first_where(serial => not kept.has(serial)) is some(serial) {
     fail NoRecordLeft { serial }
   }
@@ -113,6 +156,28 @@ pub fn has_drop(given: [Decision]) -> Bool {
   given.any(decision => decision.ruling is :drop)
 }
 
+// Returns the serial that a record's decisions give it. A Ledger has none that give it two.
+pub fn correction(given: [Decision]) -> u32? {
+  claim result == correction_in(given)
+
+  for decision in given {
+    if decision.ruling is :serial(serial) { return serial }
+  }
+
+  none
+}
+
+fn has_two_corrections(given: [Decision]) -> Bool {
+  claim result == not corrections_agree(given)
+
+  first = correction(given) else return false
+  given.any(decision => decision.ruling is :serial(serial) and serial != first)
+}
+
+fn serial_left(scanned: u32?, given: [Decision]) -> u32? {
+  if has_drop(given) { none } else { correction(given) else scanned }
+}
+
 // An answer's question and letter can't be checked until its sheet is read.
 fn mismatch(decision: Decision, serials: [u32?], repeated: Set<u32>) -> Problem? {
   if not 1 <= decision.record <= serials.size { return :no_such_record }
@@ -122,6 +187,7 @@ fn mismatch(decision: Decision, serials: [u32?], repeated: Set<u32>) -> Problem?
 
   match decision.ruling {
     :drop if found is some(serial) and not repeated.has(serial) => :cannot_drop
+    :serial(_) if not (found is some(serial) and repeated.has(serial)) => :cannot_correct
     :answer(_, _) if found is none => :not_in_review
     else => none
   }

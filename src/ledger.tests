@@ -40,3 +40,37 @@ test "a sheet with its own serial can't be dropped, and damage can't be answered
     ..,
   }
 }
+
+test "a corrected record leaves its scanned serial, and shares its new one" {
+  moved = decision(1, 7, :serial(9))
+  expect Ledger.new(in_file, [moved, moved]).still_repeated.keys() == [7]
+  expect Ledger.new(in_file, [moved, decision(4, 7, :serial(10))]).still_repeated.is_empty()
+
+  taken = u32(each(0, 7, 9))
+  clash = decision(4, 7, :serial(taken))
+  expect Ledger.new(in_file, [moved, clash]).still_repeated.keys() == [taken]
+  expect Ledger.new(in_file, [moved, clash, decision(4, 7, :drop)]).still_repeated.is_empty()
+}
+
+test "neither damage nor a sheet with its own serial can be corrected" {
+  for wrong in [decision(2, none, :serial(9)), decision(3, 0, :serial(9))] {
+    expect Ledger.new(in_file, [decision(1, 7, :serial(0)), wrong]) fails InvalidDecision {
+      problem: :cannot_correct,
+      ..,
+    }
+  }
+}
+
+test "a record can't be given two serials, even if it's dropped" {
+  given = [decision(4, 7, :serial(9)), decision(4, 7, :serial(each(7, 10))), decision(4, 7, :drop)]
+  expect Ledger.new(in_file, given[..each(2, 3)]) fails CorrectionsDiffer { record: 4 }
+}
+
+test "a serial has to be kept by a record that was scanned with it" {
+  pairs: List<u32?> = [7, 7, 8, 8]
+  moved = [decision(1, 7, :serial(9)), decision(3, 8, :serial(7))]
+  expect Ledger.new(pairs, moved + [decision(2, 7, :serial(7))]) succeeds
+  expect Ledger.new(pairs, moved + [decision(2, 7, each(:drop, :serial(10)))]) fails NoRecordLeft {
+    serial: 7,
+  }
+}

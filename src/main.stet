@@ -6,7 +6,7 @@ import error
 import io
 import ./batch
 import ./decisions { Decision, InvalidDecision }
-import ./ledger { NoRecordLeft }
+import ./ledger { CorrectionsDiffer, NoRecordLeft }
 import ./legacy { Legacy }
 import ./listing { InvalidLine }
 import ./records
@@ -128,6 +128,7 @@ fn main() -> u8 {
     match e {
       InvalidLine(line) => io.report(2, "sheetscan: line {line.number}: {line.problem.message}")
       InvalidDecision(reason) => io.report(2, "sheetscan: {reason}")
+      CorrectionsDiffer(reason) => io.report(2, "sheetscan: {reason}")
       NoRecordLeft(reason) => io.report(2, "sheetscan: {reason}")
       io.Error(reason) => io.report(2, "sheetscan: {reason}")
       error.Error(reason) => io.report(2, "sheetscan: {reason}")

@@ -488,7 +488,7 @@ test "dropping every record of a serial is refused, even from two files" with sc
     write_decisions("one.csv", ["1,7,,drop,R1"])
     write_decisions("two.csv", ["3,7,,drop,R2"])
     expect run_command("settle scans out one.csv two.csv")
-      == refusal("every record of sheet 7 is dropped")
+      == refusal("every record of sheet 7 is dropped or given another serial")
     expect not io.exists("out")
   })
 }
@@ -520,7 +520,7 @@ test "a letter that's off the form is refused, even for a dropped record" with s
     write_decisions("one.csv", ["2,7,,drop,R1"])
     write_decisions("two.csv", ["2,7,1,D,R1"])
     expect run_command("settle scans out one.csv two.csv") == refusal(
-      `"two.csv": line 2: a decision is a letter on the record's form, blank, multiple or drop`
+      `"two.csv": line 2: a decision is a letter on the record's form, blank, multiple, drop or serial N`
     )
     expect not io.exists("out")
   })
@@ -548,6 +548,75 @@ test "a sheet whose raw values differ is final only once a person has answered i
     Legacy.read.answer_next(none)
     expect run_command("settle scans out one.csv two.csv").exit_code == 0
     expect table_lines("out/final.csv") == ["1,7,1,A,,R1", "1,7,2,B,,R1", "1,7,3,A,,R2"]
+  })
+}
+
+test "a correction makes both sheets final, and decisions keep the scanned serial" with scenarios {
+  with_tool(() => {
+    write_scans([samples.seven_cba(), samples.seven_unclear()])
+    write_decisions("one.csv", ["2,7,1,serial 9,R2"])
+    expect run_command("settle scans out one.csv")
+      == CommandResult { exit_code: 1, stdout: settled(final: 1, open: 1, left: 1) }
+    expect table_lines("out/review.csv") == ["2,7,3,unclear_mark changed,blank,C,7 4 34,"]
+
+    write_decisions("two.csv", ["2,7,3,C,R1", "2,7,, SERIAL 009 ,R1"])
+    expect run_command("settle scans out2 one.csv two.csv --expect 2")
+      == CommandResult { stdout: "{settled(final: 2, decided: 1)}sheets expected: 2\n" }
+    expect table_lines("out2/final.csv")
+      == ["1,7,1,C,C,", "1,7,2,B,B,", "1,7,3,A,A,", "2,9,1,A,A,", "2,9,2,B,B,", "2,9,3,C,C,R1"]
+  })
+}
+
+test "a drop sets a correction aside, and the records that are left still share a serial"
+    with scenarios {
+  with_tool(() => {
+    write_scans([
+      samples.seven_cba(),
+      samples.seven_abc(),
+      samples.seven_unclear(),
+      samples.seven_abc(),
+    ])
+    write_decisions("one.csv", ["1,7,,serial 4294967295,R-1", "2,7,,serial 0,R-1", "2,7,,drop,R2"])
+    expect run_command("settle scans out one.csv")
+      == CommandResult { exit_code: 1, stdout: settled(final: 1, open: 2, dropped: 1, left: 6) }
+    expect table_lines("out/final.csv")[0] == "1,4294967295,1,C,C,"
+    expect table_lines("out/dropped.csv") == ["2,7,R2"]
+  })
+}
+
+test "a correction to another sheet's serial keeps both open" with scenarios {
+  with_tool(() => {
+    write_scans([samples.eight_abc(), samples.seven_cba(), samples.seven_abc()])
+    write_decisions("one.csv", ["3,7,,serial 8,R1"])
+    expect run_command("settle scans out one.csv")
+      == CommandResult { exit_code: 1, stdout: settled(final: 1, open: 2, left: 6) }
+    expect table_lines("out/review.csv")[2..4]
+      == ["1,8,3,repeated_serial,C,C,4 8 55,", "3,7,1,repeated_serial,A,A,54 9 4,"]
+
+    // That's no way to overrule an answer that `read` accepted.
+    write_decisions("two.csv", ["1,8,1,B,R1"])
+    expect run_command("settle scans again one.csv two.csv")
+      == refusal(`"two.csv": line 2: that isn't a question that was sent to review`)
+  })
+}
+
+test "corrections that aren't allowed make no folder" with scenarios {
+  with_tool(() => {
+    write_scans([samples.seven_cba(), samples.seven_abc(), samples.eight_abc()])
+    write_decisions("one.csv", ["2,7,,serial 9,R1"])
+    write_decisions("two.csv", ["2,7,,serial 10,R2"])
+    expect run_command("settle scans out one.csv two.csv")
+      == refusal("record 2 is given two different serials")
+
+    write_decisions("one.csv", ["1,7,,drop,R1", "2,7,,serial 9,R2"])
+    expect run_command("settle scans out one.csv")
+      == refusal("every record of sheet 7 is dropped or given another serial")
+
+    write_decisions("one.csv", ["2,7,,serial 9,R1", "3,8,,serial 10,R1"])
+    expect run_command("settle scans out one.csv") == refusal(
+      `"one.csv": line 3: only a record whose scanned serial is repeated can be given another`
+    )
+    expect not io.exists("out")
   })
 }
 

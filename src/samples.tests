@@ -53,6 +53,14 @@ pub fn seven_aba() -> Scan {
   scanned(7, 373, [(207, [55, 4, 4]), (241, [9, 57, 8]), (273, [54, 9, 4])])
 }
 
+pub fn seven_cba() -> Scan {
+  scanned(7, 382, [(200, [4, 8, 58]), (242, [9, 52, 8]), (284, [55, 4, 8])])
+}
+
+pub fn eight_abc() -> Scan {
+  scanned(8, 382, [(193, [54, 8, 4]), (244, [9, 52, 6]), (287, [4, 8, 55])])
+}
+
 pub fn eight_cab() -> Scan {
   scanned(8, 375, [(193, [7, 8, 54]), (246, [58, 5, 8]), (281, [7, 52, 6])])
 }

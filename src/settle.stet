@@ -66,12 +66,14 @@ pub spec fn may_be_final(
   }
 }
 
-// `read` sends every question of a repeated serial to review, so `was_repeated` ignores the drops.
+// `read` sends every question of a repeated serial to review, so `was_repeated` goes by the
+// scanned serials. The verdicts' own `repeated_serial` doesn't, and a correction may have added it.
 pub fn check(given: [Decision], verdicts: [Verdict], choices: ChoiceCount, was_repeated: Bool) {
   claim succeeds == every decision in given {
     if decision.ruling is :answer(question, answer) {
       1 <= question <= verdicts.size
-        and (was_repeated or verdicts[question - 1].reasons.size > 0)
+        and (was_repeated
+          or any reason in verdicts[question - 1].reasons { reason != :repeated_serial })
         and if answer is :single(choice) { choice < choices }
     }
   }
@@ -91,11 +93,13 @@ fn mismatch(
 ) -> Problem? {
   :answer(question, answer) = decision.ruling else return none
   if not 1 <= question <= verdicts.size { return :not_in_review }
-  if not was_repeated and verdicts[question - 1].accepted() is not none { return :not_in_review }
+
+  has_own_reason = verdicts[question - 1].reasons.any(reason => reason is not :repeated_serial)
+  if not was_repeated and not has_own_reason { return :not_in_review }
   if answer is :single(choice) and choice >= choices { :bad_decision } else { none }
 }
 
-// The verdict has `repeated_serial` only if another undropped record has its serial.
+// The verdict has `repeated_serial` only if another undropped record has its serial, as corrected.
 pub fn outcome(verdict: Verdict, question: Int, given: [Decision]) -> Outcome {
   claim is_outcome_of(result, verdict, question, given)
   claim (result.answer() is none) == is_open(verdict, question, given)

@@ -2,6 +2,7 @@
 part settlement_spec
 
 import ./decisions { Decision }
+import ./ledger
 import ./output { Line, Table }
 import ./reader { Reading }
 import ./report
@@ -84,7 +85,10 @@ pub fn Settlement.add_damage(edit self) {
   @totals.lines_left += 1
 }
 
-pub fn Settlement.add_sheet(edit self, serial: u32, comparison: Comparison, given: [Decision]) {
+// `scanned` is the serial that decisions name, so only the final answers go under a corrected one.
+pub fn Settlement.add_sheet(edit self, scanned: u32, comparison: Comparison, given: [Decision]) {
+  spec serial = ledger.correction_in(given) else scanned
+
   proved require comparison.verdicts.size > 0
   proved require if has_serial(@finals.lines, serial) {
     comparison.verdicts[0].reasons.has(:repeated_serial)
@@ -113,17 +117,18 @@ pub fn Settlement.add_sheet(edit self, serial: u32, comparison: Comparison, give
     if has_serial(@finals.lines, other) { other == serial or has_serial(old @finals.lines, other) }
   }
 
+  correction = ledger.correction(given)
   verdicts = comparison.verdicts
   outcomes = List.filled_by(verdicts.size, at => settle.outcome(verdicts[at], at + 1, given))
   @record_count += 1
   record = "{@record_count}"
   lines_left = outcomes.count(outcome => outcome.answer() is none)
   if lines_left == 0 {
-    add_final_lines(edit @finals, record, "{serial}", verdicts, outcomes, given)
+    add_final_lines(edit @finals, record, "{correction else scanned}", verdicts, outcomes, given)
     @totals.final_sheets += 1
     @totals.decided += outcomes.count(outcome => outcome is :decided(_))
   } else {
-    add_open_lines(edit @queue, record, "{serial}", comparison, outcomes)
+    add_open_lines(edit @queue, record, "{scanned}", comparison, outcomes)
     @totals.open_sheets += 1
     @totals.lines_left += lines_left
     @totals.disputed += outcomes.count(outcome => outcome is :disputed)
