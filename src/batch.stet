@@ -158,6 +158,7 @@ pub fn save_settlement(scans: [u8], take given: List<Decision>, folder: Path) ->
     tree.add_file("final.csv", fill: add => results = settle_batch(scans, book, add))
     tree.add_file("review.csv", fill: add => add(results.take_queue()))
     tree.add_file("dropped.csv", fill: add => add(results.take_dropped()))
+    tree.add_file("serials.csv", fill: add => add(results.take_corrections()))
   })
 
   results.totals

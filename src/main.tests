@@ -396,6 +396,7 @@ test "settle takes a spreadsheet's copy of the queue" with scenarios {
       "2,8,3,B,B,",
     ]
     expect table_lines("out/review.csv") == [] and table_lines("out/dropped.csv") == []
+    expect read_file("out/serials.csv") == "record,sheet,new_serial,decided_by\n"
   })
 }
 
@@ -558,12 +559,14 @@ test "a correction makes both sheets final, and decisions keep the scanned seria
     expect run_command("settle scans out one.csv")
       == CommandResult { exit_code: 1, stdout: settled(final: 1, open: 1, left: 1) }
     expect table_lines("out/review.csv") == ["2,7,3,unclear_mark changed,blank,C,7 4 34,"]
+    expect table_lines("out/serials.csv") == ["2,7,9,R2"]
 
     write_decisions("two.csv", ["2,7,3,C,R1", "2,7,, SERIAL 009 ,R1"])
     expect run_command("settle scans out2 one.csv two.csv --expect 2")
       == CommandResult { stdout: "{settled(final: 2, decided: 1)}sheets expected: 2\n" }
     expect table_lines("out2/final.csv")
       == ["1,7,1,C,C,", "1,7,2,B,B,", "1,7,3,A,A,", "2,9,1,A,A,", "2,9,2,B,B,", "2,9,3,C,C,R1"]
+    expect table_lines("out2/serials.csv") == ["2,7,9,R1;R2"]
   })
 }
 
@@ -581,6 +584,7 @@ test "a drop sets a correction aside, and the records that are left still share 
       == CommandResult { exit_code: 1, stdout: settled(final: 1, open: 2, dropped: 1, left: 6) }
     expect table_lines("out/final.csv")[0] == "1,4294967295,1,C,C,"
     expect table_lines("out/dropped.csv") == ["2,7,R2"]
+    expect table_lines("out/serials.csv") == ["1,7,4294967295,R-1"]
   })
 }
 

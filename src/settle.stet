@@ -144,6 +144,16 @@ pub fn dropped_by(given: [Decision]) -> List<Text> {
   reviewers(given, decision => decision.ruling is :drop)
 }
 
+pub fn corrected_by(given: [Decision]) -> List<Text> {
+  claim result.strictly_sorted((a, b) => a < b)
+  claim every name: Text {
+    result.has(name)
+      == any decision in given { decision.ruling is :serial(_) and decision.reviewer == name }
+  }
+
+  reviewers(given, decision => decision.ruling is :serial(_))
+}
+
 // Once each, in byte order.
 fn reviewers(given: [Decision], is_wanted: fn(Decision) -> Bool) -> List<Text> {
   var names = List<Text>()

@@ -57,10 +57,12 @@ test "a decision's reviewers are named once each, in byte order" {
     says(3, :blank, "ann"),
     says(2, :blank, "Bo"),
     decision(1, 7, :drop, "Cy"),
+    decision(1, 7, :serial(9), "Di"),
     says(3, :blank, "R10"),
     says(3, :blank, "R2"),
   ]
 
   expect answered_by(given, 3) == ["R10", "R2", "ann", "Émile"]
   expect dropped_by(given) == ["Cy"]
+  expect corrected_by(given) == ["Di"]
 }

@@ -1,4 +1,4 @@
-// Writes the results of `settle` as three CSV tables, which README.md describes.
+// Writes the results of `settle` as four CSV tables, which README.md describes.
 part settlement_spec
 
 import ./decisions { Decision }
@@ -15,6 +15,7 @@ const final_columns: List<Text> = [
 ]
 
 const dropped_columns: List<Text> = ["record", "sheet", "decided_by"]
+const correction_columns: List<Text> = ["record", "sheet", "new_serial", "decided_by"]
 
 pub data Totals {
   final_sheets: Size = 0,
@@ -30,10 +31,11 @@ pub type Settlement {
   pub readonly finals: Table,
   pub readonly queue: Table,
   pub readonly dropped: Table,
+  pub readonly corrections: Table,
   pub readonly record_count: Size = 0,
   pub readonly totals: Totals = Totals {},
 }
-  // **Each record is in exactly one table.**
+  // **Each record is in exactly one table,** apart from the corrections.
   claim every record: Int {
     Int(has_record(@finals.lines, record))
         + Int(has_record(@queue.lines, record))
@@ -58,6 +60,7 @@ pub fn Settlement.new() -> Settlement {
     finals: Table.new(final_columns),
     queue: Table.new(report.queue_columns),
     dropped: Table.new(dropped_columns),
+    corrections: Table.new(correction_columns),
   }
 }
 
@@ -65,6 +68,7 @@ pub fn Settlement.new() -> Settlement {
 pub fn Settlement.take_finals(edit self) -> Text { @finals.take_text() }
 pub fn Settlement.take_queue(edit self) -> Text { @queue.take_text() }
 pub fn Settlement.take_dropped(edit self) -> Text { @dropped.take_text() }
+pub fn Settlement.take_corrections(edit self) -> Text { @corrections.take_text() }
 
 pub fn Settlement.add_dropped(edit self, serial: u32?, given: [Decision]) {
   claim @record_count == old @record_count + 1 and has_record(@dropped.lines, @record_count)
@@ -117,11 +121,15 @@ pub fn Settlement.add_sheet(edit self, scanned: u32, comparison: Comparison, giv
     if has_serial(@finals.lines, other) { other == serial or has_serial(old @finals.lines, other) }
   }
 
-  correction = ledger.correction(given)
-  verdicts = comparison.verdicts
-  outcomes = List.filled_by(verdicts.size, at => settle.outcome(verdicts[at], at + 1, given))
   @record_count += 1
   record = "{@record_count}"
+  correction = ledger.correction(given)
+  if correction is some(corrected) {
+    @corrections.add([record, "{scanned}", "{corrected}", settle.corrected_by(given).join(";")])
+  }
+
+  verdicts = comparison.verdicts
+  outcomes = List.filled_by(verdicts.size, at => settle.outcome(verdicts[at], at + 1, given))
   lines_left = outcomes.count(outcome => outcome.answer() is none)
   if lines_left == 0 {
     add_final_lines(edit @finals, record, "{correction else scanned}", verdicts, outcomes, given)
