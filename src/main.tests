@@ -666,6 +666,7 @@ data Reviewed {
   form: model.Form,
   is_clear: Bool,
   is_dropped_if_rescanned: Bool,
+  serial_if_rescanned: model.Index?,
   follows_damage: Bool,
   is_worked_through: Bool,
   votes: [Vote?; 3],
@@ -679,6 +680,11 @@ fn Vote.line(self, record: Size, sheet: Str) -> Line {
     decision: ["A", "B", "blank", "multiple", "C", "H", "drop", "drop"][@word],
     reviewer: ["R2", "R10", "ann"][@reviewer % 3],
   }
+}
+
+// Half of these serials are among the four that are scanned.
+fn Vote.correction(self, record: Size, sheet: Str) -> Line {
+  Line { ..@line(record, sheet), decision: "serial {@word}" }
 }
 
 fn table_cells(path: Str) -> List<List<Text>> {
@@ -723,6 +729,10 @@ fn read_reviewed(sheets: [Reviewed]) -> (Tables, List<Line>) {
     file.append(Legacy.pack(form.scan()))
     letters["{record}"] = "ABCDEFGH"[..form.choices]
     lines.append(votes.map(vote => vote.line(record, "{form.serial}")))
+    if is_rescanned and sheet.serial_if_rescanned is some(word) {
+      lines.append(votes.map(vote => Vote { ..vote, word }.correction(record, "{form.serial}")))
+    }
+
     if sheet.is_worked_through {
       for question in 0..8 {
         vote = Vote { question, word: (record + question) % 4, reviewer: question }
@@ -732,15 +742,17 @@ fn read_reviewed(sheets: [Reviewed]) -> (Tables, List<Line>) {
   }
 
   write_file("scans", file)
+  (read_tables(letters), lines)
+}
+
+fn read_tables(take letters: Map<Text, Text>) -> Tables {
   _ = run_command("read scans first")
-  tables = Tables {
+  Tables {
     answers: table_cells("first/answers.csv"),
     queue: table_cells("first/review.csv"),
     sheets: table_cells("first/sheets.csv"),
     letters,
   }
-
-  (tables, lines)
 }
 
 fn expect_settled(folder: Str, files: Str, modeled: settle_model.Results?) {
@@ -751,6 +763,7 @@ fn expect_settled(folder: Str, files: Str, modeled: settle_model.Results?) {
     expect table_lines("{folder}/final.csv") == expected.finals
     expect table_lines("{folder}/review.csv") == expected.queue
     expect table_lines("{folder}/dropped.csv") == expected.dropped
+    expect table_lines("{folder}/serials.csv") == expected.serials
   } else {
     expect outcome.exit_code == 2 and outcome.stdout == "" and not io.exists("./{folder}")
   }
@@ -787,6 +800,39 @@ test "settle refuses just the decisions that the model does" (
       line = vote.line(record, row.map(cells => cells[1]) else "")
       write_decisions("one.csv", [line.text()])
       expect_settled("out{at}", "one.csv", tables.settle([line]))
+
+      // The first vote's two corrections agree, and the others' may not.
+      pair = [vote, votes[0].0].map(said => said.correction(record, line.sheet))
+      write_decisions("two.csv", pair.map(said => said.text()))
+      expect_settled("corrected{at}", "two.csv", tables.settle(pair))
     }
+  })
+}
+
+test "each mix of drops and corrections on two pairs agrees with the model" with scenarios {
+  with_tool(() => {
+    write_scans([
+      samples.seven_cba(),
+      samples.eight_abc(),
+      samples.seven_abc(),
+      samples.eight_cab(),
+    ])
+    tables = read_tables(Map())
+    var lines = List<Line>()
+    for row in tables.sheets {
+      decision = each("", "drop", "serial 7", "serial 9")
+      if decision != "" {
+        lines.push(Line {
+          record: row[0],
+          sheet: row[1],
+          question: "",
+          decision,
+          reviewer: "R{row[0]}",
+        })
+      }
+    }
+
+    write_decisions("one.csv", lines.map(line => line.text()))
+    expect_settled("out", "one.csv", tables.settle(lines))
   })
 }

@@ -1,9 +1,11 @@
-// A plain model of `settle`, written from the ticket's words. It merges decisions into the tables
+// A plain model of `settle`, written from the tickets' words. It merges decisions into the tables
 // that `read` saved, as a person would, and shares no code with the program.
 
 pub data Line { record: Text, sheet: Text, question: Text, decision: Text, reviewer: Text }
 
 pub fn Line.text(self) -> Text { "{@record},{@sheet},{@question},{@decision},{@reviewer}" }
+
+fn Line.new_serial(self) -> Text? { "{try @decision.strip_prefix("serial ")}" }
 
 // The cells of `read`'s tables, and the letters on each record's form.
 pub data Tables {
@@ -24,6 +26,8 @@ pub fn Tables.allows(self, line: Line) -> Bool {
     return line.sheet == "" or @sheets.count(row => row[1] == line.sheet) > 1
   }
 
+  if line.new_serial() is not none { return @reasons(line.record, "1").has("repeated_serial") }
+
   letters = @letters.get(line.record) else return false
   not @reasons(line.record, line.question).is_empty()
     and (line.decision is "blank" | "multiple" or letters.contains(line.decision))
@@ -33,8 +37,19 @@ fn drops(lines: [Line], record: Str) -> List<Line> {
   lines.filter(line => line.record == record and line.decision == "drop")
 }
 
-fn Tables.undropped(self, lines: [Line], sheet: Str) -> Int {
-  @sheets.count(row => row[1] == sheet and drops(lines, row[0]).is_empty())
+fn corrections(lines: [Line], record: Str) -> List<Line> {
+  lines.filter(line => line.record == record and line.new_serial() is not none)
+}
+
+fn right_serial(lines: [Line], record: Str, scanned: Str) -> Text {
+  corrections(lines, record).last()?.new_serial() else "{scanned}"
+}
+
+// The lines of `read`'s sheets for the undropped records that now have that serial.
+fn Tables.holders(self, lines: [Line], serial: Str) -> List<List<Text>> {
+  @sheets.filter(
+    row => drops(lines, row[0]).is_empty() and right_serial(lines, row[0], row[1]) == serial
+  )
 }
 
 fn names(lines: [Line]) -> Text {
@@ -46,6 +61,7 @@ pub data Results {
   finals: List<Text> = [],
   queue: List<Text> = [],
   dropped: List<Text> = [],
+  serials: List<Text> = [],
   final_sheets: Size = 0,
   open_sheets: Size = 0,
 }
@@ -53,7 +69,12 @@ pub data Results {
 // Returns none if the decisions are refused.
 pub fn Tables.settle(self, lines: [Line]) -> Results? {
   if not lines.all(line => @allows(line)) { return none }
-  if @sheets.any(row => row[1] != "" and @undropped(lines, row[1]) == 0) { return none }
+  for row in @sheets {
+    if Set.of(corrections(lines, row[0]).map(line => line.decision)).size > 1 { return none }
+    if row[1] != "" and not @holders(lines, row[1]).any(holder => holder[1] == row[1]) {
+      return none
+    }
+  }
 
   var results = Results {}
   for row in @sheets {
@@ -70,20 +91,26 @@ pub fn Tables.settle(self, lines: [Line]) -> Results? {
 }
 
 fn Results.add_sheet(edit self, tables: Tables, lines: [Line], record: Str, sheet: Str) {
+  serial = right_serial(lines, record, sheet)
+  corrected = corrections(lines, record)
+  if not corrected.is_empty() {
+    @serials.push("{record},{sheet},{serial},{names(corrected)}")
+  }
+
   var finals = List<Text>(), open = List<Text>()
-  is_shared = tables.undropped(lines, sheet) > 1
+  answers = lines.filter(line => line.record == record and line.new_serial() is none)
+  is_shared = tables.holders(lines, serial).size > 1
   for row in tables.answers.filter(cells => cells[0] == record) {
-    own = lines.filter(line => line.record == record and line.question == row[2])
+    own = answers.filter(line => line.question == row[2])
     decided = Set.of(own.map(line => line.decision)).keys()
-    var reasons =
-      tables.reasons(record, row[2]).filter(word => is_shared or word != "repeated_serial")
+    var reasons = tables.reasons(record, row[2]).filter(word => word != "repeated_serial")
+    if is_shared { reasons.push("repeated_serial") }
     if decided.size > 1 { reasons.push("disputed") }
 
-    place = row[..3].join(",")
     if is_shared or (decided.size != 1 and not reasons.is_empty()) {
-      open.push("{place},{reasons.join(" ")},{row[4..].join(",")}")
+      open.push("{record},{sheet},{row[2]},{reasons.join(" ")},{row[4..].join(",")}")
     } else {
-      finals.push("{place},{decided.first() else row[4]},{row[5]},{names(own)}")
+      finals.push("{record},{serial},{row[2]},{decided.first() else row[4]},{row[5]},{names(own)}")
     }
   }
 
