@@ -120,9 +120,9 @@ for line in csv.DictReader(open("results/answers.csv")):
 assert [line["answer"] for line in answers] == ["review"] * len(sheets[0][1])
 
 
-def settle(folder, *files):
+def settle(folder, *files, expected=len(sheets)):
     """Returns the exit code."""
-    command = [os.environ["PROGRAM"], "settle", "scans", folder, *files, "--expect", str(len(sheets))]
+    command = [os.environ["PROGRAM"], "settle", "scans", folder, *files, "--expect", str(expected)]
     return subprocess.run(command, stdout=subprocess.DEVNULL).returncode
 
 
@@ -161,3 +161,16 @@ for serial, (_, truth) in enumerate(sheets):
         line = list(next(finals).values())
         assert line == [str(serial + 1), str(serial), str(question), answer or "blank", old, reviewer], line
 assert next(finals, None) is None
+
+# Had the second scan been another candidate's, a correction would make it final too.
+with open("correction.csv", "w") as correction:
+    record = len(sheets) + 1
+    correction.write(f"record,sheet,question,decision,reviewer\n{record},0,,serial 4294967295,R0\n")
+    for question, (answer, _, _) in enumerate(sheets[0][1], 1):
+        correction.write(f"{record},0,{question},{answer or 'blank'},R0\n")
+assert settle("both", "correction.csv", "R1.csv", "R2.csv", expected=len(sheets) + 1) == 0
+assert open("both/serials.csv").readlines()[1:] == [f"{record},0,4294967295,R0\n"]
+assert open("both/final.csv").read() == open("round2/final.csv").read() + "".join(
+    f"{record},4294967295,{question},{answer or 'blank'},{old},R0\n"
+    for question, (answer, _, old) in enumerate(sheets[0][1], 1)
+)
