@@ -191,6 +191,7 @@ fn settle_piece(edit results: Settlement, rest: [u8], book: Ledger) -> Size {
   spec left = ledger.undropped(book.serials, book.by_record)
 
   // A sheet that isn't dropped is settled by both readers' readings of it, and its own decisions.
+  // **A correction never changes how marks are read,** but only whether the serial is repeated.
   claim before Settlement.add_sheet(_, serial, comparison, own) {
     records.first_piece(rest).scan is some(scan)
       and serial == scan.serial

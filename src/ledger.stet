@@ -34,10 +34,6 @@ pub spec fn is_dropped(given: [Decision]) -> Bool {
   any decision in given { decision.ruling is :drop }
 }
 
-pub spec fn gives_serial(given: [Decision], serial: Int) -> Bool {
-  any decision in given { decision.ruling is :serial(said) and said == serial }
-}
-
 pub spec fn corrections_agree(given: [Decision]) -> Bool {
   every one in given {
     every other in given {

@@ -1,6 +1,7 @@
 // Settles one sheet's questions. `given` is always the decisions for that sheet's record, and
 // questions count from 1.
 import ./decisions { Decision, InvalidDecision, Problem }
+import ./ledger
 import ./review { Verdict }
 import ./scan { Answer, ChoiceCount }
 
@@ -193,6 +194,19 @@ pub proof fn order_and_repeats_are_ignored(
   }
 
   if dropped_by(given) returns names and dropped_by(mixed) returns others {
+    same_names(names, others)
+  }
+}
+
+// **Nor does it change a record's correction, or who made it.**
+pub proof fn order_and_repeats_change_no_correction(given: [Decision], mixed: [Decision]) {
+  require are_among(given, mixed) and are_among(mixed, given)
+
+  claim ledger.corrections_agree(given) == ledger.corrections_agree(mixed)
+  claim if ledger.corrections_agree(given) { ledger.correction(given) == ledger.correction(mixed) }
+  claim corrected_by(given) == corrected_by(mixed)
+
+  if corrected_by(given) returns names and corrected_by(mixed) returns others {
     same_names(names, others)
   }
 }

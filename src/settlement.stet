@@ -72,7 +72,7 @@ pub fn Settlement.take_corrections(edit self) -> Text { @corrections.take_text()
 
 pub fn Settlement.add_dropped(edit self, serial: u32?, given: [Decision]) {
   claim @record_count == old @record_count + 1 and has_record(@dropped.lines, @record_count)
-  claim @finals.lines == old @finals.lines
+  claim @finals.lines == old @finals.lines and @corrections.lines == old @corrections.lines
 
   @record_count += 1
   sheet = serial.map(number => "{number}") else ""
@@ -82,7 +82,7 @@ pub fn Settlement.add_dropped(edit self, serial: u32?, given: [Decision]) {
 
 pub fn Settlement.add_damage(edit self) {
   claim @record_count == old @record_count + 1 and has_record(@queue.lines, @record_count)
-  claim @finals.lines == old @finals.lines
+  claim @finals.lines == old @finals.lines and @corrections.lines == old @corrections.lines
 
   @record_count += 1
   @queue.add(report.damage_line("{@record_count}"))
@@ -121,6 +121,20 @@ pub fn Settlement.add_sheet(edit self, scanned: u32, comparison: Comparison, giv
     if has_serial(@finals.lines, other) { other == serial or has_serial(old @finals.lines, other) }
   }
 
+  // **A sheet is final only under its scanned serial, or one that a reviewer gave it.**
+  claim every line in @finals.lines[old @finals.lines.size..] {
+    line[1] == "{scanned}"
+      or any decision in given { decision.ruling is :serial(said) and line[1] == "{said}" }
+  }
+
+  // A corrected sheet has one line of corrections, whether it's final or open.
+  claim if any decision in given { decision.ruling is :serial(_) } {
+    adds(@corrections.lines, old @corrections.lines, 1, "{@record_count}", "{scanned}")
+      and @corrections.lines[old @corrections.lines.size][2] == "{serial}"
+  } else {
+    @corrections.lines == old @corrections.lines
+  }
+
   @record_count += 1
   record = "{@record_count}"
   correction = ledger.correction(given)
@@ -137,6 +151,7 @@ pub fn Settlement.add_sheet(edit self, scanned: u32, comparison: Comparison, giv
     @totals.decided += outcomes.count(outcome => outcome is :decided(_))
   } else {
     add_open_lines(edit @queue, record, "{scanned}", comparison, outcomes)
+    prove @queue.lines[old @queue.lines.size][0] == record
     @totals.open_sheets += 1
     @totals.lines_left += lines_left
     @totals.disputed += outcomes.count(outcome => outcome is :disputed)
