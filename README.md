@@ -74,18 +74,25 @@ order. Other columns, spaces around a cell and lines with no decision are ignore
 | Decision, in either case | Is for |
 |-|-|
 | A letter on the form, `blank` or `multiple` | A question that `read` sends to review. |
-| `drop` | A record whose serial is repeated, or a run of damage. It sets the whole record aside. |
+| `drop` | A record whose scanned serial is repeated, or a run of damage. It sets the whole record aside, with any correction. |
+| `serial N`, with one space and N from 0 to 4294967295 | A record that `read` marks `repeated_serial`. It corrects the serial to N, and its `question` is ignored. |
 
 Decisions that agree settle a question. If two differ it stays open, with `disputed` as its last
 reason. Every question stays open while two undropped records share a serial. So to mend a bad scan,
 append a fresh one, which keeps the other records' numbers, and drop the first. A sheet is final only
 when none of its questions is open.
 
+If two candidates used one serial, correct the mistaken one, and both sheets can become final.
+final.csv gives the new serial as `sheet`, while decisions and the other tables keep the scanned one.
+If another undropped record has the new serial, both stay open with `repeated_serial`, and
+serials.csv shows which correction did that.
+
 | File | Has a line for | With |
 |-|-|-|
 | final.csv | each question of each final sheet | the `answer`, the `old_reader`'s, and who it was `decided_by`, if anyone |
 | review.csv | each open question, and each undropped run of damage | `read`'s columns |
 | dropped.csv | each dropped record | who it was `decided_by` |
+| serials.csv | each undropped record that's corrected | its `new_serial`, and who that was `decided_by` |
 
 `decided_by` has each reviewer once, in byte order, joined by `;`. The tables are opened in
 spreadsheets, so a name that contains `;`, or starts with `=`, `+`, `-` or `@`, is refused.
@@ -94,7 +101,7 @@ spreadsheets, so a name that contains `;`, or starts with `=`, `+`, `-` or `@`, 
 |-|-|
 | 0 | No line is left to review, a sheet is final and, with `--expect N`, exactly N are. |
 | 1 | The results are saved, but a line is left, no sheet is final, or the number of final sheets isn't the one expected. |
-| 2 | As for `read`, or a decision was refused, or every record of a serial was dropped. No folder is made, and the message names the file and line, or the sheet. |
+| 2 | As for `read`, or a decision was refused, a record was given two different serials, or no undropped record keeps a scanned serial. No folder is made, and the message names the file and line, the record or the sheet. |
 | 101 | As for `read`. |
 
 It takes up to twice as long as `read`, and about 200 bytes more memory for each decision.
@@ -154,13 +161,18 @@ exact words.
   that record and question, and no decision contradicts it. An undropped sheet has all its questions
   in final.csv if none is open, and otherwise none of them. A question is open exactly when its
   serial is still repeated, two decisions differ, or it has a reason for review and no decision.
-- **Settled records.** Each record is in exactly one of `settle`'s tables, and no serial is final in
-  two records. None is dropped without a decision to drop it, and each serial has a record with
-  none.
-- **Order.** Reordering or repeating a record's decisions changes neither how a question is settled,
-  nor the list of who decided it. That the whole folder is then the same is only tested.
+- **Settled records.** Each record is in exactly one of final.csv, review.csv and dropped.csv, and no
+  serial, scanned or corrected, is final in two records. None is dropped without a decision to drop
+  it, and each scanned serial is kept by an undropped record that was scanned with it.
+- **Corrections.** A sheet is final under the serial that a named reviewer gave that record, or else
+  under its scanned one. Nothing is settled if a record is given two. A correction never changes how
+  marks are read, or any reason but `repeated_serial`. serials.csv has one line for each undropped
+  corrected record, with both serials, and no other.
+- **Order.** Reordering or repeating a record's decisions changes neither how a question is settled
+  or a serial corrected, nor the list of who decided it. That the whole folder is then the same is
+  only tested.
 - **Exit code of `settle`.** One that saves its results chooses 0 exactly when its queue has no line
-  and, with `--expect N`, final.csv has N records.
+  and final.csv has a record, or with `--expect N` has N of them.
 - **Odd input** can't crash or hang the new reader as it unpacks, judges and compares a sheet.
 
 The proofs stop at the text of each table, and at the totals as numbers. They take the claims of
