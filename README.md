@@ -113,7 +113,8 @@ It takes up to twice as long as `read`, and about 200 bytes more memory for each
 - One blot can send a whole sheet to review, since a light pencil with a blot looks just like a
   sheet of erasures with one real mark. A lost first or last row always does.
 - A form that's printed a centimetre too high and also fed reversed gives the same record as a good
-  one. Both readers read it backward, and its wrong answers are accepted.
+  one. Both readers read it backward, and its wrong answers are accepted. Fed upright, it's taken for
+  a reversed sheet, and if it loses a row, some shifted answers can be accepted.
 - Dark erasures on a sheet with no real mark look like a light pencil, so they're accepted wherever
   the old reader takes them for marks too.
 - Neither `read` nor `settle` scores, or takes an answer key.
@@ -128,9 +129,10 @@ exact words.
 - **Rows.** A question is read only from the row whose timing mark is within 0.8 mm of its own,
   upright or reversed. If a sheet that fits the form loses a row, every other row stays on its
   question. A sheet is refused only if its length or its timing marks don't fit the form.
-  Whichever rows are lost, an accepted answer comes from its own question's row, even on a form
-  that's printed out of place, unless that's 8.4 to 11.6 mm too high (see Limits). This takes the
-  scanner to measure each timing mark to within 0.8 mm.
+- **No shifted answers.** Whichever rows are lost, an accepted answer comes from its own question's
+  row. That holds even on a form that's printed out of place, unless it's 8.4 to 11.6 mm too high
+  (see Limits). It assumes that the scanner measures each timing mark to within 0.8 mm, and sees
+  none that isn't there.
 - **Paper and pencil.** They're the quartiles that NOTES.md gives, of that sheet's own rows, and
   every row is judged by them.
 - **Marks.** Each answer and doubt follows from exactly the limits in NOTES.md. A choice, even one
@@ -143,14 +145,17 @@ exact words.
 - **Serials.** No line of `read`'s answers accepts one for a serial that's on two or more records. A
   repeat changes neither how a sheet is read nor either reader's answers, and only adds a last
   reason.
-- **Reasons.** A question gets each reason that's true of it and no other, but just one fault of its
-  sheet, `may_be_shifted` only if its own row was read, and just the first of the doubts
-  `unknown_pencil`, `multiple_marks`, `unclear_mark`, `lone_erasure` and `uneven_paper`. It's
-  `changed` exactly when both readers have an answer and they differ. Where raw values differ, the
-  old one's is left out.
-- **Tables** of `read`. Each question of each record has one line of answers, in order, with its
-  verdict and both readers' answers. The queue has just the lines in review, with their reasons, and
-  the runs of damage. Each record and run of damage has one line of sheets.
+- **Reasons.** `read` gives a question the reasons that are true of it, and no others.
+  - Of `wrong_length`, `no_timing_marks` and `stray_timing_mark`, it gives just the first.
+  - Of `unknown_pencil`, `multiple_marks`, `unclear_mark`, `lone_erasure` and `uneven_paper`, it
+    gives just the first.
+  - It gives `may_be_shifted` only if the question's own row was read.
+  - It gives `changed` exactly when both readers have an answer and they differ. Where raw values
+    differ, the old reader counts as having none.
+- **Tables** of `read`. Each record has one line in sheets.csv. Each of its questions has one in
+  answers.csv, in order, with its verdict and both readers' answers. The questions in review.csv are
+  just those in review, with their reasons. If any bytes are damaged, both sheets.csv and review.csv
+  say so. That each separate run of damage gets its own line is only tested.
 - **Totals** of `read`. The sheets read are the file's records, and the answers accepted and to
   review add up to their questions. The sheets with a repeated serial are all the records that share
   one.
@@ -158,22 +163,27 @@ exact words.
   the totals count no sheet whose raw values differ, the records' serials all differ and, with
   `--expect N`, there are N records. It never chooses 0 for a file with no record.
 - **Final answers.** Each is both readers' undoubted answer, or one that a named reviewer gave for
-  that record and question, and no decision contradicts it. An undropped sheet has all its questions
-  in final.csv if none is open, and otherwise none of them. A question is open exactly when its
-  serial is still repeated, two decisions differ, or it has a reason for review and no decision.
+  that record and question, and no decision contradicts it. A sheet is in final.csv whole or not at
+  all, and only if none of its questions is open. A question is open exactly when its serial is
+  still repeated, two decisions differ, or it has a reason for review and no decision.
 - **Settled records.** Each record is in exactly one of final.csv, review.csv and dropped.csv, and no
   serial, scanned or corrected, is final in two records. None is dropped without a decision to drop
   it, and each scanned serial is kept by an undropped record that was scanned with it.
 - **Corrections.** A sheet is final under the serial that a named reviewer gave that record, or else
   under its scanned one. Nothing is settled if a record is given two. A correction never changes how
-  marks are read, or any reason but `repeated_serial`. serials.csv has one line for each undropped
-  corrected record, with both serials, and no other.
+  marks are read, or any reason but `repeated_serial`. Each corrected sheet that's final has one
+  line in serials.csv, with both serials. No dropped or uncorrected record has one.
 - **Order.** Reordering or repeating a record's decisions changes neither how a question is settled
   or a serial corrected, nor the list of who decided it. That the whole folder is then the same is
   only tested.
 - **Exit code of `settle`.** One that saves its results chooses 0 exactly when its queue has no line
   and final.csv has a record, or with `--expect N` has N of them.
 - **Odd input** can't crash or hang the new reader as it unpacks, judges and compares a sheet.
+
+The rules for `settle` share two gaps, which are only tested. They start from the decisions as they
+were read, so they don't show that every line of every file got that far. And they keep a wrong sheet
+from being final, but don't show that a right one always is: that good decisions are never refused,
+and that an undropped sheet with no open question reaches final.csv.
 
 The proofs stop at the text of each table, and at the totals as numbers. They take the claims of
 Stet's libraries as given. They show that the limits are applied, and not that they suit real
@@ -187,12 +197,14 @@ file or anything else. The command takes no answer key.
 **Only tested:**
 - The C code, the command line, the listing and `pack`.
 - Reading the files of decisions, and that a bad one ends the run with its message and no folder.
-- In `settle`'s tables: which lines an open sheet gets, a dropped record's `sheet`, and the cells
-  `decided_by`. In its totals: the sheets open, the answers decided and the lines disputed.
+- In `settle`'s tables: an open sheet's lines and their reasons, that every drop reaches dropped.csv
+  with its `sheet`, and the cells `decided_by`. In its totals: the sheets open, the answers decided
+  and the lines disputed.
 - That an empty file gets exit code 2, and no folder.
 - The tables' headers, the cells `darkness` and `erased`, and a sheet's cells from `state` to
   `pencil`.
-- The `offset` and `bytes` of a run of damage.
+- The `offset` and `bytes` of a run of damage, and that `read` numbers the records after it as
+  `settle` does.
 - Carrying the counts of changed answers and differing raw values from each sheet to the final
   totals.
 - Saving each table in its own file, making the folder whole or not at all, and printing the totals.
