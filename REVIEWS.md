@@ -45,3 +45,55 @@ Decisions are under the header `record,sheet,question,decision,reviewer`.
 
 The two agreed limits, the high form fed reversed and dark erasures with no real mark, behave as
 README.md says.
+
+## 2027-01-08, at 2518f3b
+
+**No bug found.** This review looked where the one above didn't, on the built program:
+- `pack`, on 4,000 good and spoiled listings with mixed line endings and each field at its limits.
+  Its bytes, refusals and line numbers agreed with a packer written afresh.
+- Every cell of sheets.csv and answers.csv, and `read`'s totals, on 2,000 batches against a model.
+  They had records inside records, 255 rows, padding bits set and a serial that spells `OMR1`.
+- 4,000 files of decisions whose notes and names held quotes, line breaks and text like a decision.
+- Odd command lines and folder names, files of the wrong kind, and closed or full output.
+- Signals, a folder made by someone else during a run, one core, and twelve runs at once.
+- Killing the C process in 30 runs. 11 exited with 101 and no folder. In the other 19 it was started
+  again, and they exited with 0 and the right tables, which README.md doesn't mention.
+- A million sheets of 100 questions: under two minutes, with 600 MB for `read`, and 4.2 GB for
+  `settle` with all of them open. A review.csv of 5 GB had all its lines. 500 MB of zeros, and four
+  million false headers, each took under 3 s.
+
+### For the owner to decide
+
+Each was seen, and follows the rules as they're written. The worst are first. All but the last exit
+with 0. "Sheet 7" has the rows `45 3 3 3`, `3 45 3 3`, `3 3 45 3` and `3 24 3 45`, so its question 4
+is in review.
+
+1. **Joining two files of decisions can lose the second.** R1 decides D for sheet 7 in a copy of
+   review.csv. R2's file has just the five needed columns, and `1,7,4,B,R2`. Given as two files,
+   they're a dispute. Joined by `cat`, R2's header and line are too short to reach the first file's
+   `decision` column, so both are ignored and D is final. In the other order they're refused. Should
+   a second header always be refused?
+2. **Decisions that were made for other scans are applied.** R1's line is
+   `1,7,4,unclear_mark,D,D,3 24 3 45,,D,R1`. It's given with another paper's scans, whose record 1
+   also has serial 7, and has `45 3 24 3` for question 4. D, an empty bubble, is final under R1's
+   name. This needs every line to match a queued question, so a short file is most at risk. Should a
+   `darkness` cell that isn't the record's be refused?
+3. **A scanner's fault can pass for answers.** A streak down an unmarked sheet, with five rows of
+   `3 3 3 40`, is accepted as five Ds. On a marked sheet the streak sends the rows marked A to C to
+   review, but an unanswered row is still accepted as D. Rows of `0 0 0 0` after sheet 7's first
+   three, as if the sensor had stopped, are accepted as blank. The old reader agrees each time.
+4. **A listing that's cut inside its last number loses a mark.** If the last row `320 3 3 3 45` is
+   cut to `320 3 3 3 4`, `pack` gives it a good checksum, and `read --expect 1` accepts blank for D.
+   Should `pack` refuse a last line with no line ending?
+5. **A second scan can become another candidate's result.** Two records of serial 7 are the same
+   byte for byte, and `2,7,,serial 9,R1` makes that one sheet final as both 7 and 9. Should a
+   correction be refused for an exact copy?
+6. **Two ditto marks hide a decision.** In a file that's typed by hand, with a last column `note`,
+   the lines `1,7,4,D,R1,"` and `1,7,4,B,R2,"` are one valid row of CSV. R2's dissent becomes R1's
+   note, and D is final.
+7. **A name can hold a tab and then a formula.** `R1`, a tab and `=1+1` is written to final.csv with
+   no quotes. That matters if an import splits at tabs too. No spreadsheet was tried on it.
+8. **A cut record can take the next one's first byte.** Sheet 30, with sheet 7's first three rows at
+   200, 240 and 280 of 380, has a checksum that ends in `O`, as one in 256 do. Cut off that byte and
+   append a good record. Sheet 30 is read correctly, and the good record is the one that's reported
+   as damage, with exit code 1.
