@@ -5,7 +5,7 @@ import server/scenarios {
 }
 import ./model
 import ./samples
-import ./scan { Scan }
+import ./scan { Darkness, Scan }
 import ./settle_model { Line, Tables }
 
 fn with_tool(scene: fn()) { scenarios.run(main, autostart: false, scene) }
@@ -73,6 +73,41 @@ test "read writes the three tables, and prints totals" with scenarios {
     expect table_lines("out/review.csv")
       == ["1,1001,1,changed,A,C,45 2 14,C", "1,1001,3,changed,A,C,45 2 3,"]
     expect table_lines("out/sheets.csv") == ["1,1001,0,29,reversed,same,0,2,43,2,2"]
+  })
+}
+
+// A sheet of three choices, with a firm mark on each of these letters.
+fn marked(serial: u32, letters: Str) -> Scan {
+  rows = letters.bytes.map(letter => {
+    List.filled_by(3, choice => Darkness(if choice == letter - 'A' { 55 } else { 5 }))
+  })
+
+  Scan { ..samples.upright(rows), serial }
+}
+
+fn faultless(sheets: Int, accepted: Int, to_review: Int, changed: Int) -> CommandResult {
+  stdout = """
+    sheets read: {sheets}
+    answers accepted: {accepted}
+    answers to review: {to_review}, of which changed: {changed}
+    sheets whose raw values differ: 0
+    runs of damaged bytes: 0
+    sheets with a repeated serial: 0
+
+    """
+  CommandResult { stdout }
+}
+
+test "a lost middle row sends a whole sheet to review only if it's reversed" with scenarios {
+  with_tool(() => {
+    write_scans([
+      samples.reversed(samples.without_row(marked(7, "ACBCBAC"), 5)),
+      samples.reversed(marked(8, "ACBBBBC")),
+      samples.without_row(marked(9, "ABCAABC"), 3),
+    ])
+
+    expect run_command("read scans out") == faultless(3, accepted: 8, to_review: 13, changed: 10)
+    expect table_lines("out/review.csv")[0] == "1,7,1,may_be_shifted,A,A,55 5 5,"
   })
 }
 

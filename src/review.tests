@@ -89,6 +89,16 @@ test "a sheet without its last row has its answers proposed, but they may be shi
     == [:single(0), :single(1), :single(1), none]
 }
 
+// It's marked B D A D C. Its timing marks are those of a reversed sheet that lost row 4.
+test "a form that's printed a centimetre too high, and loses row 2, has no answer accepted" {
+  form =
+    samples.upright([[3, 45, 3, 3], [3, 3, 3, 45], [45, 3, 3, 3], [3, 3, 3, 45], [3, 3, 45, 3]])
+  scan = samples.without_row(samples.moved(form, -100), 1)
+  expect scan.rows.map(row => row.position) == [100, 180, 220, 260]
+  expect accepted(scan) == [none, none, none, none, none]
+  expect reasons(scan)[1..4] == [[:may_be_shifted], [:may_be_shifted], [:missing_row]]
+}
+
 test "all of a sheet that can't be placed goes to review" {
   slipped: List<Reason> = [:refused(:wrong_length)]
   expect reasons(Scan { ..marked(45), length: 460 }) == List.filled(4, slipped)
