@@ -107,6 +107,15 @@ pub fn compare(scan: Scan, previous: OldReading?, is_repeated: Bool) -> Comparis
         and response.judgment.answer == theirs.answers[question])
   }
 
+  // **No answer is accepted from a sheet that's read as reversed and has a row missing.**
+  claim if result.reading is :judged(sheet)
+      and sheet.feed == :reversed
+      and any lost in 0..scan.questions {
+        every row in scan.rows { not timing.is_beside(row, lost, :reversed, scan.questions) }
+      } {
+    every verdict in result.verdicts { verdict.accepted() is none }
+  }
+
   // An answer that stands is the old reader's, and is plain to see in that question's own row.
   claim every question, verdict in result.verdicts {
     if verdict.accepted() is some(answer) {
@@ -184,7 +193,10 @@ pub proof fn no_shifted_answer_is_accepted(
   require timing.could_be_from(scan, feed, drop, truth)
 
   // A form that's a centimetre too high has the very timing marks of a good one, fed the other way.
-  require not -116 <= drop <= -84
+  // Fed reversed, or with every row, it can't be told from a sheet whose answers stand.
+  require if -116 <= drop <= -84 {
+    feed == :upright and any lost in 0..scan.questions { not truth.has(lost) }
+  }
 
   claim if compare(scan, previous, is_repeated) returns comparison {
     every question, verdict in comparison.verdicts {
