@@ -30,6 +30,7 @@
 12. A sheet is final under a serial other than its scanned one only if a named reviewer gave that
     serial for that very record.
 13. A correction never changes how any marks are read.
+14. No answer is accepted from a sheet that's read as reversed and has a row missing.
 
 ## Other rules
 
@@ -45,7 +46,7 @@
 - A sheet whose length is off by over 0.8 mm, or that has one timing mark out of place or doubled,
   goes to review whole, since it may have slipped by a row.
 - A reversed sheet, or one with missing rows, keeps the answers on which both readers agree. But
-  one without its first or last row goes to review whole.
+  one that's both, or is without its first or last row, goes to review whole.
 - Questions and records are numbered from 1. A run of damaged bytes takes one record number, however
   many sheets it held, and reading goes on at the next undamaged record.
 - Rows are placed by their positions, even if a record has them out of order.

@@ -54,7 +54,7 @@ The demo's review.csv:
 | `uneven_paper` | A bubble is visibly lighter than the sheet's paper, so a light mark in its row could be overlooked. |
 | `unknown_pencil` | The sheet's marks are too few or too faint to judge by, or one is so much darker that the rest may be erasures. |
 | `missing_row` | The scanner saw no timing mark for this question. |
-| `may_be_shifted` | The sheet's first or last row is missing, so nothing shows that its form was printed in place. Check on the paper which row was lost. |
+| `may_be_shifted` | The sheet's first or last row is missing, or it's read as reversed and any row is. So nothing shows that its form was printed in place. Check on the paper which row was lost. |
 | `wrong_length`, `no_timing_marks`, `stray_timing_mark` | The sheet doesn't fit its form, so none of it is read. |
 | `raw_values_differ` | The readers unpacked the record differently, so neither is trusted. |
 | `repeated_serial` | Another record in the file has this serial, so every question of each is in review. It may be a second scan, or two candidates with one serial. Damaged bytes have no serial. |
@@ -111,10 +111,10 @@ It takes up to twice as long as `read`, and about 200 bytes more memory for each
 - The record and the printed form are made up, and legacy/omr.h describes them. The darkness limits
   in NOTES.md stand until there are real scans to check them against.
 - One blot can send a whole sheet to review, since a light pencil with a blot looks just like a
-  sheet of erasures with one real mark. A lost first or last row always does.
+  sheet of erasures with one real mark. A lost first or last row always does, and so does any lost
+  row of a reversed sheet.
 - A form that's printed a centimetre too high and also fed reversed gives the same record as a good
-  one. Both readers read it backward, and its wrong answers are accepted. Fed upright, it's taken for
-  a reversed sheet, and if it loses a row, some shifted answers can be accepted.
+  one. Both readers read it backward, and its wrong answers are accepted.
 - Dark erasures on a sheet with no real mark look like a light pencil, so they're accepted wherever
   the old reader takes them for marks too.
 - Neither `read` nor `settle` scores, or takes an answer key.
@@ -131,8 +131,8 @@ exact words.
   question. A sheet is refused only if its length or its timing marks don't fit the form.
 - **No shifted answers.** Whichever rows are lost, an accepted answer comes from its own question's
   row. That holds even on a form that's printed out of place, unless it's 8.4 to 11.6 mm too high
-  (see Limits). It assumes that the scanner measures each timing mark to within 0.8 mm, and sees
-  none that isn't there.
+  and either is fed reversed (see Limits) or loses no row. It assumes that the scanner measures each
+  timing mark to within 0.8 mm, and sees none that isn't there.
 - **Paper and pencil.** They're the quartiles that NOTES.md gives, of that sheet's own rows, and
   every row is judged by them.
 - **Marks.** Each answer and doubt follows from exactly the limits in NOTES.md. A choice, even one
@@ -140,8 +140,8 @@ exact words.
   times as dark, above the paper, as any other in its row, and at least 40% as dark as any on its
   sheet. An accepted blank has no bubble 6 or more above the paper, or over 10 above another.
 - **Review.** An answer is accepted exactly when it isn't in doubt, it's the old reader's too, the
-  readers have the same raw values for that record, the sheet has its first and last rows, and no
-  other record in the file has its serial.
+  readers have the same raw values for that record, the sheet has its first and last rows, or all of
+  them if it's read as reversed, and no other record in the file has its serial.
 - **Serials.** No line of `read`'s answers accepts one for a serial that's on two or more records. A
   repeat changes neither how a sheet is read nor either reader's answers, and only adds a last
   reason.

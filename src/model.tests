@@ -125,6 +125,7 @@ pub fn Results.add(edit self, form: Form, batch: [Form], offset: Size, size: Siz
   }
 
   lost_an_end = form.lost_rows.has(0) or form.lost_rows.has(form.questions.size - 1)
+  may_be_shifted = lost_an_end or (form.fate == :reversed and not form.lost_rows.is_empty())
   var queued = List<Text>()
   for at, question in form.questions {
     old_answer = if sheet.rows.get(at) is some(row) {
@@ -139,7 +140,7 @@ pub fn Results.add(edit self, form: Form, batch: [Form], offset: Size, size: Siz
       some(known) => known.find(form.bubbles(question), old_answer)
     }
 
-    if found.answer != "" and lost_an_end { found.reasons.insert(0, "may_be_shifted") }
+    if found.answer != "" and may_be_shifted { found.reasons.insert(0, "may_be_shifted") }
     if is_repeated { found.reasons.push("repeated_serial") }
 
     evidence = "{found.answer},{old_answer},{found.darkness},{found.erased}"

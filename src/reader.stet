@@ -11,9 +11,13 @@ pub data Response { bubbles: List<Darkness>, judgment: Judgment }
 pub data Sheet { feed: Feed, pencil: Pencil, responses: List<Response?> }
 
 // Only the first and last rows show that a form was printed in place. One that has lost its last
-// row gives the same scan as one that's printed a row too high and has lost its first.
-pub fn Sheet.has_both_end_rows(self) -> Bool {
-  @responses.first() is some(some(_)) and @responses.last() is some(some(_))
+// row gives the same scan as one that's printed a row too high and has lost its first. And what's
+// read as reversed may be an upright form that's a centimetre too high, so it can't spare any row.
+pub fn Sheet.may_be_shifted(self) -> Bool {
+  match @feed {
+    :upright => @responses.first() is some(none) or @responses.last() is some(none)
+    :reversed => @responses.any(response => response is none)
+  }
 }
 
 pub type Reading = judged(Sheet) | refused(Fault)

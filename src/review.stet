@@ -1,7 +1,7 @@
 // Compares the new reader with the old one, and decides which answers need a person.
 import ./legacy { OldReading }
 import ./marks { Doubt }
-import ./reader { Reading }
+import ./reader { Reading, Sheet }
 import ./scan { Answer, Scan }
 import ./timing { Fault, Feed }
 
@@ -41,6 +41,14 @@ pub data Comparison {
   verdicts: List<Verdict>,
 }
 
+// Every sheet needs its first and last rows, and one that's read as reversed needs them all.
+spec fn lacks_a_needed_row(sheet: Sheet) -> Bool {
+  any question, found in sheet.responses {
+    found is none
+      and (question == 0 or question == sheet.responses.size - 1 or sheet.feed == :reversed)
+  }
+}
+
 // Whether the reason is true of this question. `old_answer` is none if the raw values differ.
 spec fn applies(
   reason: Reason,
@@ -54,9 +62,8 @@ spec fn applies(
     :raw_values_differ => old_answer is none
     :refused(fault) => reading is :refused(found) and found == fault
     :missing_row => reading is :judged(_) and judgment is none
-    :may_be_shifted => judgment is not none
-      and reading is :judged(sheet)
-      and (sheet.responses[0] is none or sheet.responses[sheet.responses.size - 1] is none)
+    :may_be_shifted =>
+      judgment is not none and reading is :judged(sheet) and lacks_a_needed_row(sheet)
     :doubtful(doubt) => judgment is some(ours) and ours.doubt == doubt
     :changed => judgment is some(ours) and old_answer is some(theirs) and ours.answer != theirs
     :repeated_serial => is_repeated
@@ -94,14 +101,14 @@ pub fn compare(scan: Scan, previous: OldReading?, is_repeated: Bool) -> Comparis
   }
 
   // An answer stands exactly when the readers agree on it and on every raw value, the new one has
-  // no doubt, and the sheet has its first and last rows and a serial of its own.
+  // no doubt, and the sheet has the rows that it needs and a serial of its own.
   claim every question, verdict in result.verdicts {
     (verdict.accepted() is not none)
       == (previous is some(theirs)
         and theirs.scan == scan
         and not is_repeated
-        and result.reading.response(0) is not none
-        and result.reading.response(scan.questions - 1) is not none
+        and result.reading is :judged(sheet)
+        and not lacks_a_needed_row(sheet)
         and result.reading.response(question) is some(response)
         and response.judgment.doubt is none
         and response.judgment.answer == theirs.answers[question])
@@ -152,7 +159,7 @@ fn decide(reading: Reading, question: Size, old_answer: Answer?, is_repeated: Bo
     reasons.push(:refused(fault))
   } else if judgment is none {
     reasons.push(:missing_row)
-  } else if reading is :judged(sheet) and not sheet.has_both_end_rows() {
+  } else if reading is :judged(sheet) and sheet.may_be_shifted() {
     reasons.push(:may_be_shifted)
   }
 
@@ -210,7 +217,11 @@ pub proof fn no_shifted_answer_is_accepted(
 
   if compare(scan, previous, is_repeated) returns comparison
       and comparison.reading is :judged(sheet)
-      and sheet.has_both_end_rows() {
-    timing.end_rows_fix_the_form(scan, feed, drop, truth, sheet.feed)
+      and not sheet.may_be_shifted() {
+    if -116 <= drop <= -84 {
+      timing.high_form_shows_a_gap(scan, drop, truth)
+    } else {
+      timing.end_rows_fix_the_form(scan, feed, drop, truth, sheet.feed)
+    }
   }
 }

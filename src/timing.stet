@@ -166,3 +166,18 @@ pub proof fn end_rows_fix_the_form(sheet: Scan, feed: Feed, drop: Int, truth: [I
   // Two tolerances here and two at any other row add up to less than the pitch.
   prove found == feed and -16 <= drop <= 16
 }
+
+// An upright form that's a centimetre too high, and has lost a row, has a gap either way up.
+pub proof fn high_form_shows_a_gap(sheet: Scan, drop: Int, truth: [Int]) {
+  require could_be_from(sheet, :upright, drop, truth) and -116 <= drop <= -84
+
+  claim every row in sheet.rows {
+    not is_beside(row, sheet.questions - 1, :upright, sheet.questions)
+  }
+
+  claim every lost in 0..sheet.questions {
+    truth.has(lost) or every row in sheet.rows {
+      not is_beside(row, sheet.questions - 1 - lost, :reversed, sheet.questions)
+    }
+  }
+}
