@@ -76,10 +76,10 @@ test "read writes the three tables, and prints totals" with scenarios {
   })
 }
 
-// A sheet of three choices, with a firm mark on each of these letters.
+// A sheet of three choices, with a firm mark on each of these letters. A dash is left blank.
 fn marked(serial: u32, letters: Str) -> Scan {
   rows = letters.bytes.map(letter => {
-    List.filled_by(3, choice => Darkness(if choice == letter - 'A' { 55 } else { 5 }))
+    List.filled_by(3, choice => Darkness(if letter == 'A' + choice { 55 } else { 5 }))
   })
 
   Scan { ..samples.upright(rows), serial }
@@ -108,6 +108,33 @@ test "a lost middle row sends a whole sheet to review only if it's reversed" wit
 
     expect run_command("read scans out") == faultless(3, accepted: 8, to_review: 13, changed: 10)
     expect table_lines("out/review.csv")[0] == "1,7,1,may_be_shifted,A,A,55 5 5,"
+  })
+}
+
+test "a streak isn't accepted, on an unmarked sheet or in a marked one's unanswered rows"
+    with scenarios {
+  with_tool(() => {
+    var streaked = marked(8, "BC--B-C")
+    for edit row in streaked.rows { row.bubbles[0] = 45 }
+    write_scans([marked(7, "AAAAAAA"), streaked])
+    expect run_command("read scans out") == faultless(2, accepted: 0, to_review: 14, changed: 0)
+    expect table_lines("out/review.csv")[8..10]
+      == ["2,8,2,multiple_marks,multiple,multiple,45 5 55,", "2,8,3,may_be_streak,A,A,45 5 5,"]
+
+    write_scans([samples.upright(List<List<Darkness>>.filled(5, [3, 3, 3, 40]))])
+    expect run_command("read scans five") == faultless(1, accepted: 0, to_review: 5, changed: 0)
+  })
+}
+
+test "a streak has to show, however faintly, in all of five or more rows read" with scenarios {
+  with_tool(() => {
+    var faint = marked(8, "AAAAABA")
+    faint.rows[5].bubbles[0] = 19
+    var four = marked(9, "AAAAAAA"), five = marked(10, "AAAAAAA")
+    four.rows.remove_range(3, 6)
+    five.rows.remove_range(4, 6)
+    write_scans([marked(7, "AAAAABA"), faint, four, five])
+    expect run_command("read scans out") == faultless(4, accepted: 11, to_review: 17, changed: 2)
   })
 }
 
