@@ -16,6 +16,7 @@ pub data Form {
   pencil: Darkness,
   fate: Fate,
   lost_rows: List<Index>,
+  streaks: [(Index, Darkness)?; 2],  // each darkens one column, all the way down
   questions: [Question; 8],
 }
 
@@ -24,6 +25,10 @@ fn Form.bubbles(self, question: Question) -> List<Darkness> {
   if question.stray is some((column, darkness)) { bubbles[column % @choices] = darkness }
   if question.mark is some((column, lighter)) {
     bubbles[column % @choices] = Darkness(max(Int(@pencil) - lighter, 0))
+  }
+
+  for (column, darkness) in @streaks.filter_map(streak => streak) {
+    bubbles[column % @choices] = max(bubbles[column % @choices], darkness)
   }
 
   bubbles
@@ -85,9 +90,22 @@ fn Levels.between(self, bubbles: [Darkness], low: Int, high: Int?) -> Text {
   })
 }
 
+// The letters that are visible in every row that was read, if five or more were.
+fn Levels.streaked(self, form: Form) -> List<Text> {
+  var visible = List<Text>()
+  for at, question in form.questions {
+    if not form.lost_rows.has(at) { visible.push(@between(form.bubbles(question), 0, none)) }
+  }
+
+  if visible.size < 5 { return [] }
+  visible[0].chars
+    .map(letter => "{letter}")
+    .filter(letter => visible.all(row => row.contains(letter)))
+}
+
 data Finding { reasons: List<Text>, answer: Text = "", darkness: Text = "", erased: Text = "" }
 
-fn Levels.find(self, bubbles: [Darkness], old_answer: Str) -> Finding {
+fn Levels.find(self, bubbles: [Darkness], old_answer: Str, streaked: [Text]) -> Finding {
   marked = @between(bubbles, 65, none)
   erased = @between(bubbles, 0, 40)
   var reasons = List<Text>()
@@ -97,6 +115,7 @@ fn Levels.find(self, bubbles: [Darkness], old_answer: Str) -> Finding {
   if @between(bubbles, 40, 65) != "" { reasons.push("unclear_mark") }
   if marked == "" and erased != "" { reasons.push("lone_erasure") }
   if bubbles.any(bubble => @paper - bubble >= 6) { reasons.push("uneven_paper") }
+  if streaked.has(answer_of(marked)) { reasons.push("may_be_streak") }
   reasons.truncate(1)
   if answer_of(marked) != old_answer { reasons.push("changed") }
 
@@ -137,7 +156,7 @@ pub fn Results.add(edit self, form: Form, batch: [Form], offset: Size, size: Siz
     var found = match levels {
       none => Finding { reasons: [state] }
       some(_) if form.lost_rows.has(at) => Finding { reasons: ["missing_row"] }
-      some(known) => known.find(form.bubbles(question), old_answer)
+      some(known) => known.find(form.bubbles(question), old_answer, known.streaked(form))
     }
 
     if found.answer != "" and may_be_shifted { found.reasons.insert(0, "may_be_shifted") }

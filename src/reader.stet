@@ -20,6 +20,15 @@ pub fn Sheet.may_be_shifted(self) -> Bool {
   }
 }
 
+// Whether five or more rows were read, and that choice's bubble is 6 or more above the paper in
+// all.
+pub spec fn is_always_visible(choice: Int, scan: Scan, feed: Feed, paper: Int) -> Bool {
+  column = if feed == :upright { choice } else { scan.choices - 1 - choice }
+  scan.rows.size >= 5 and every row in scan.rows {
+    0 <= column < row.bubbles.size and row.bubbles[column] >= paper + 6
+  }
+}
+
 pub type Reading = judged(Sheet) | refused(Fault)
 
 pub fn read_sheet(scan: Scan) -> Reading uses nothing {

@@ -123,6 +123,14 @@ pub fn compare(scan: Scan, previous: OldReading?, is_repeated: Bool) -> Comparis
     every verdict in result.verdicts { verdict.accepted() is none }
   }
 
+  // **No choice that's visible in every row read, of five or more, is accepted.**
+  claim every verdict in result.verdicts {
+    if verdict.accepted() is some(:single(choice)) {
+      result.reading is :judged(sheet)
+        and not reader.is_always_visible(choice, scan, sheet.feed, sheet.pencil.paper)
+    }
+  }
+
   // An answer that stands is the old reader's, and is plain to see in that question's own row.
   claim every question, verdict in result.verdicts {
     if verdict.accepted() is some(answer) {
