@@ -31,6 +31,7 @@
     serial for that very record.
 13. A correction never changes how any marks are read.
 14. No answer is accepted from a sheet that's read as reversed and has a row missing.
+15. No choice that's visible in every row read, of five or more, is accepted without a person.
 
 ## Other rules
 

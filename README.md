@@ -53,6 +53,7 @@ The demo's review.csv:
 | `lone_erasure` | There's an erasure and no mark, so it may be a very light answer. |
 | `uneven_paper` | A bubble is visibly lighter than the sheet's paper, so a light mark in its row could be overlooked. |
 | `unknown_pencil` | The sheet's marks are too few or too faint to judge by, or one is so much darker that the rest may be erasures. |
+| `may_be_streak` | Five or more rows were read, and the chosen bubble is visible in them all, so it may be a scanner's streak. |
 | `missing_row` | The scanner saw no timing mark for this question. |
 | `may_be_shifted` | The sheet's first or last row is missing, or it's read as reversed and any row is. So nothing shows that its form was printed in place. Check on the paper which row was lost. |
 | `wrong_length`, `no_timing_marks`, `stray_timing_mark` | The sheet doesn't fit its form, so none of it is read. |
@@ -139,16 +140,18 @@ exact words.
   that's only proposed, is the darkest bubble in its row. An accepted choice is over one and a half
   times as dark, above the paper, as any other in its row, and at least 40% as dark as any on its
   sheet. An accepted blank has no bubble 6 or more above the paper, or over 10 above another.
-- **Review.** An answer is accepted exactly when it isn't in doubt, it's the old reader's too, the
-  readers have the same raw values for that record, the sheet has its first and last rows, or all of
-  them if it's read as reversed, and no other record in the file has its serial.
+- **Review.** An answer is accepted exactly when all of these hold:
+  - It isn't in doubt, and it isn't a choice that's visible in every row read, of five or more.
+  - It's the old reader's too, and the readers have the same raw values for that record.
+  - The sheet has its first and last rows, or all of them if it's read as reversed.
+  - No other record in the file has its serial.
 - **Serials.** No line of `read`'s answers accepts one for a serial that's on two or more records. A
   repeat changes neither how a sheet is read nor either reader's answers, and only adds a last
   reason.
 - **Reasons.** `read` gives a question the reasons that are true of it, and no others.
   - Of `wrong_length`, `no_timing_marks` and `stray_timing_mark`, it gives just the first.
-  - Of `unknown_pencil`, `multiple_marks`, `unclear_mark`, `lone_erasure` and `uneven_paper`, it
-    gives just the first.
+  - Of `unknown_pencil`, `multiple_marks`, `unclear_mark`, `lone_erasure`, `uneven_paper` and
+    `may_be_streak`, it gives just the first.
   - It gives `may_be_shifted` only if the question's own row was read.
   - It gives `changed` exactly when both readers have an answer and they differ. Where raw values
     differ, the old reader counts as having none.

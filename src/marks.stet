@@ -16,6 +16,9 @@ const min_strength = 15
 // With fewer marks than this, one blot or erasure would set the strength.
 const min_marked_rows = 3
 
+// With fewer rows than this, a column that's dark in them all isn't suspected of being a streak.
+const min_streak_rows = 5
+
 pub data Pencil {
   paper: Darkness,     // of an empty bubble
   strength: Darkness,  // how much darker than that a usual mark is, or 0 if there are none
@@ -126,6 +129,11 @@ pub fn Pencil.shade(self, darkness: Darkness) -> Shade {
   if ink < min_visible { return :empty }
   if 100 * ink >= mark_percent * Int(@strength) { return :mark }
   if 100 * ink >= unclear_percent * Int(@strength) { :unclear } else { :erasure }
+}
+
+// A scan can't tell a scanner's streak from pencil, so any column that's never empty may be one.
+pub fn Pencil.may_be_streak(self, rows: [Row], column: Size) -> Bool {
+  rows.size >= min_streak_rows and rows.all(row => @shade(row.bubbles[column]) != :empty)
 }
 
 pub type Doubt = unknown_pencil | multiple_marks | unclear_mark | lone_erasure | uneven_paper

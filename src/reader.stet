@@ -1,14 +1,19 @@
 // The new reader. It's given one sheet's scan and can reach nothing else, so neither an answer key,
 // another sheet nor the old reader can influence how a mark is read.
 import ./marks { Judgment, Pencil }
-import ./scan { Darkness, Scan }
+import ./scan { Choice, Darkness, Scan }
 import ./timing { Fault, Feed }
 
 // One question's bubbles from A on, and what was made of them.
 pub data Response { bubbles: List<Darkness>, judgment: Judgment }
 
 // There's an item in `responses` for each question, which is none if its row is missing.
-pub data Sheet { feed: Feed, pencil: Pencil, responses: List<Response?> }
+pub data Sheet {
+  feed: Feed,
+  pencil: Pencil,
+  responses: List<Response?>,
+  streaks: List<Choice>,  // the choices whose marks may be a streak
+}
 
 // Only the first and last rows show that a form was printed in place. One that has lost its last
 // row gives the same scan as one that's printed a row too high and has lost its first. And what's
@@ -79,6 +84,12 @@ pub fn read_sheet(scan: Scan) -> Reading uses nothing {
     }
   }
 
+  claim if result is :judged(sheet) {
+    every choice: Choice {
+      sheet.streaks.has(choice) == is_always_visible(choice, scan, sheet.feed, sheet.pencil.paper)
+    }
+  }
+
   layout = match timing.place(scan) {
     :placed(placed) => placed
     :refused(fault) => return :refused(fault)
@@ -89,7 +100,18 @@ pub fn read_sheet(scan: Scan) -> Reading uses nothing {
     found.map(bubbles => Response { bubbles, judgment: pencil.judge(bubbles) })
   })
 
-  :judged(Sheet { feed: layout.feed, pencil, responses })
+  streaks = find_streaks(scan, layout.feed, pencil)
+  :judged(Sheet { feed: layout.feed, pencil, responses, streaks })
+}
+
+fn find_streaks(scan: Scan, feed: Feed, pencil: Pencil) -> List<Choice> {
+  var streaks = List<Choice>()
+  for choice in 0..scan.choices {
+    column = if feed == :upright { choice } else { scan.choices - 1 - choice }
+    if pencil.may_be_streak(scan.rows, column) { streaks.push(choice) }
+  }
+
+  streaks
 }
 
 // Returns none if the question's row is missing, or the whole sheet was refused.

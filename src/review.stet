@@ -11,6 +11,7 @@ pub type Reason =
   | missing_row
   | may_be_shifted
   | doubtful(Doubt)
+  | may_be_streak
   | changed
   | repeated_serial
 
@@ -65,6 +66,11 @@ spec fn applies(
     :may_be_shifted =>
       judgment is not none and reading is :judged(sheet) and lacks_a_needed_row(sheet)
     :doubtful(doubt) => judgment is some(ours) and ours.doubt == doubt
+    :may_be_streak => judgment is some(ours)
+      and ours.doubt is none
+      and ours.answer is :single(choice)
+      and reading is :judged(sheet)
+      and sheet.streaks.has(choice)
     :changed => judgment is some(ours) and old_answer is some(theirs) and ours.answer != theirs
     :repeated_serial => is_repeated
   }
@@ -101,7 +107,8 @@ pub fn compare(scan: Scan, previous: OldReading?, is_repeated: Bool) -> Comparis
   }
 
   // An answer stands exactly when the readers agree on it and on every raw value, the new one has
-  // no doubt, and the sheet has the rows that it needs and a serial of its own.
+  // no doubt, it can't be a streak, and the sheet has the rows that it needs and a serial of its
+  // own.
   claim every question, verdict in result.verdicts {
     (verdict.accepted() is not none)
       == (previous is some(theirs)
@@ -111,6 +118,7 @@ pub fn compare(scan: Scan, previous: OldReading?, is_repeated: Bool) -> Comparis
         and not lacks_a_needed_row(sheet)
         and result.reading.response(question) is some(response)
         and response.judgment.doubt is none
+        and not (response.judgment.answer is :single(choice) and sheet.streaks.has(choice))
         and response.judgment.answer == theirs.answers[question])
   }
 
@@ -172,7 +180,14 @@ fn decide(reading: Reading, question: Size, old_answer: Answer?, is_repeated: Bo
   }
 
   if judgment is some(found) {
-    if found.doubt is some(doubt) { reasons.push(:doubtful(doubt)) }
+    if found.doubt is some(doubt) {
+      reasons.push(:doubtful(doubt))
+    } else if reading is :judged(sheet)
+        and found.answer is :single(choice)
+        and sheet.streaks.has(choice) {
+      reasons.push(:may_be_streak)
+    }
+
     if old_answer is some(answer) and answer != found.answer { reasons.push(:changed) }
   }
 

@@ -51,8 +51,10 @@ test "erasures aren't accepted as answers, however many rows hold only an erasur
 test "a light mark isn't overlooked on the clean part of a sheet that's mostly grey" {
   grey = List<List<Darkness>>.filled(5, [38, 20, 20])
   clean: List<Darkness> = [each(2, 32), 25, 2]
-  expect accepted(samples.upright(grey + [clean]))
-    == [:single(0), :single(0), :single(0), :single(0), :single(0), none]
+
+  // At 32, A is visible in every row, and so may be a streak.
+  on_grey: Answer? = if clean[0] == 32 { none } else { :single(0) }
+  expect accepted(samples.upright(grey + [clean])) == List.filled(5, on_grey) + [none]
 }
 
 test "a doubt goes to review even if the readers agree" {
@@ -97,6 +99,21 @@ test "a form that's printed a centimetre too high, and loses row 2, has no answe
   expect scan.rows.map(row => row.position) == [100, 180, 220, 260]
   expect accepted(scan) == [none, none, none, none, none]
   expect reasons(scan)[1..4] == [[:may_be_shifted], [:may_be_shifted], [:missing_row]]
+}
+
+test "a streak is visible from 6 above the paper, on the same choice either way up" {
+  faint = Darkness(each(7, 8))
+  scan = samples.upright(List<List<Darkness>>.filled(4, [45, 2, 2]) + [[faint, 2, 45]])
+  found = reasons(if each(true, false) { scan } else { samples.reversed(scan) })
+  expect found.map(own => own.has(:may_be_streak)) == List.filled(4, faint == 8) + [false]
+}
+
+test "a streak gives way to any other doubt, but doesn't hide a change" {
+  var scan = samples.upright(List<List<Darkness>>.filled(5, [30, 9, 9]))
+  scan.rows[0].bubbles[1] = 3
+  scan.rows[1].bubbles[0] = 27
+  expect reasons(scan)[..3]
+    == [[:doubtful(:uneven_paper)], [:may_be_streak, :changed], [:may_be_streak]]
 }
 
 test "all of a sheet that can't be placed goes to review" {
