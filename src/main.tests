@@ -462,6 +462,26 @@ test "settle takes a spreadsheet's copy of the queue" with scenarios {
   })
 }
 
+test "a file that's appended to a copy of the queue is refused, so its dissent isn't lost"
+    with scenarios {
+  with_tool(() => {
+    write_scans([samples.seven_unclear()])
+    write_file(
+      "one.csv",
+      """
+        record,sheet,question,reasons,new_reader,old_reader,darkness,erased,decision,reviewer
+        1,7,3,unclear_mark changed,blank,C,7 4 34,,C,R1
+        {each("", "\u{feff}")}record,sheet,question,decision,reviewer
+        1,7,3,B,R2
+
+        """,
+    )
+    expect run_command("settle scans out one.csv")
+      == refusal(`"one.csv": line 3: that's a second header, so give each file separately`)
+    expect not io.exists("out")
+  })
+}
+
 test "a disputed or undecided question keeps its whole sheet open" with scenarios {
   with_tool(() => {
     write_scans([
