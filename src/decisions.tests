@@ -1,3 +1,5 @@
+import random
+
 const heading = "record,sheet,question,decision,reviewer"
 
 fn at_line(line: Size) -> Origin { Origin { file: Frozen.of("one.csv"), line } }
@@ -115,5 +117,35 @@ test "any name without a semicolon is read back, beside any note" (name: Text, n
     expect_refusal(text, 2, :unsafe_name)
   } else {
     expect parse("one.csv", text) == [third_is_c("<{name}>", 2)]
+  }
+}
+
+type NoteCount = Int where 0 <= it <= 6
+
+// How a reviewer's spreadsheet lays out and saves a file.
+data Style { order: u64, notes: NoteCount, has_mark: Bool, is_quoted: Bool, is_padded: Bool }
+
+// `cells` are in the order of `heading`.
+fn Style.line(self, cells: Str) -> Text {
+  var all = cells.split(',').map(text => "{text}"), rng = random.new(@order)
+  all.grow_by(@notes, "note")
+  rng.shuffle(edit all)
+  quote = if @is_quoted { `"` } else { "" }
+  space = if @is_padded { " " } else { "" }
+  all.map(text => "{space}{quote}{text}{quote}{space}").join(",")
+}
+
+fn Style.file(self, line: Str) -> Text {
+  mark = if @has_mark { "\u{feff}" } else { "" }
+  "{mark}{@line(heading)}\n{line}\n"
+}
+
+test "any two files that are read alone are refused where they're joined" (styles: [Style; 2]) {
+  files = styles.map(style => style.file(style.line("1,7,3,C,R1")))
+  for text in files { expect parse("one.csv", text) == [third_is_c("R1", 2)] }
+
+  expect parse("one.csv", files.join("")) fails InvalidDecision {
+    origin: Origin { line: 3, .. },
+    ..,
   }
 }
