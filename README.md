@@ -70,7 +70,8 @@ each run all the decisions so far. Its review.csv is the next round's queue.
     tmp/sheetscan settle tmp/scans.omr tmp/round1 demo/decisions.csv --expect 4
 
 A file's header must name `record`, `sheet`, `question`, `decision` and `reviewer` once each, in any
-order. Other columns, spaces around a cell and lines with no decision are ignored.
+order. Other columns, spaces around a cell and lines with no decision are ignored. Don't join files:
+a later line that has all five names is refused.
 
 | Decision, in either case | Is for |
 |-|-|

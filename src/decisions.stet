@@ -28,6 +28,7 @@ pub fn Decision.answer_to(self, question: Int) -> Answer? {
 pub table Problem | message: LogLine {
   bad_csv         | "a quote or a CR is out of place, or a quote isn't closed"
   bad_header      | "the header must name record, sheet, question, decision and reviewer once each"
+  second_header   | "that's a second header, so give each file separately"
   too_many_cells  | "there are more cells than the header has"
   bad_decision    | "a decision is a letter on the record's form, blank, multiple, drop or serial N"
   bad_serial      | "serial takes one space, and then plain digits from 0 to 4294967295"
@@ -75,9 +76,12 @@ fn parse_rows(file: Frozen<Text>, contents: [u8]) -> List<Decision> {
 
   var found = List<Decision>()
   while rows.next() {
+    origin = Origin { file, line: rows.line }
+
+    // The decisions of a file that was appended may be in another column.
+    if is_header(rows.row) { fail InvalidDecision { origin, problem: :second_header } }
     if cell(rows.row, columns.decision) == "" { continue }
 
-    origin = Origin { file, line: rows.line }
     decision = parse_row(rows.row, columns, origin) catch problem {
       fail InvalidDecision { origin, problem }
     }
@@ -107,6 +111,13 @@ fn find_columns(header: [Text]) -> Columns? {
 fn find_column(header: [Text], name: Str) -> Size? {
   if header.count(heading => unicode.trim(heading) == name) != 1 { return none }
   header.find_where(heading => unicode.trim(heading) == name)
+}
+
+// Only the byte order mark at the very start has been skipped, and an appended file keeps its own.
+fn is_header(row: [Text]) -> Bool {
+  ["record", "sheet", "question", "decision", "reviewer"].all(name => {
+    row.any(text => text.contains(name) and unicode.trim(text.replace("\u{feff}", "")) == name)
+  })
 }
 
 // Some spreadsheets leave off the empty cells at the end of a row.

@@ -68,6 +68,13 @@ test "the header has to name each column once" {
   expect_refusal(each("", "\u{feff}", "1,7,3,C,R1"), 1, :bad_header)
 }
 
+test "a later line is a header only if each of the five names is a whole cell" {
+  name = heading.split(',').list()[each(0..5)]
+  wide = "a,b,c,d,e,f,{heading}"
+  expect_refusal("{wide}\n{name},{heading}\n", 2, :second_header)
+  expect parse("one.csv", "{wide}\n{heading.replace(name, each("", "my {name}"))}\n") == []
+}
+
 test "a mistake is refused with its own line" {
   mistakes: List<(Text, Problem)> = [
     ("1,7,3,I,R1", :bad_decision),
