@@ -482,6 +482,21 @@ test "a file that's appended to a copy of the queue is refused, so its dissent i
   })
 }
 
+test "a dissent with one comma too many is refused, but empty extra cells aren't" with scenarios {
+  with_tool(() => {
+    write_scans([samples.seven_unclear()])
+    write_decisions("one.csv", ["1,7,3,A,R1", "1,7,3,,B,R2"])
+    expect run_command("settle scans out one.csv")
+      == refusal(`"one.csv": line 3: there are more cells than the header has`)
+    expect not io.exists("out")
+
+    header = "record,sheet,question,decision,reviewer,note"
+    write_file("two.csv", "{header}\n1,7,3\n1,7,3,,R2,decision\n,,,,,,, ,\n1,7,3,C,R1,, ,\n")
+    expect run_command("settle scans out two.csv")
+      == CommandResult { stdout: settled(final: 1, decided: 1) }
+  })
+}
+
 test "a disputed or undecided question keeps its whole sheet open" with scenarios {
   with_tool(() => {
     write_scans([
