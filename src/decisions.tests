@@ -156,3 +156,16 @@ test "any two files that are read alone are refused where they're joined" (style
     ..,
   }
 }
+
+test "stray commas anywhere in a full line are refused, and at its end change nothing" (
+  style: Style,
+) {
+  line = Style { ..style, is_quoted: false, is_padded: false }.line("1,7,3,C,R1")
+  for commas in [",", ",,", ",".repeat(12)] {
+    for at in 0..line.size {
+      expect_refusal(style.file("{line[..at]}{commas}{line[at..]}"), 2, :too_many_cells)
+    }
+
+    expect parse("one.csv", style.file("{line}{commas}")) == [third_is_c("R1", 2)]
+  }
+}
