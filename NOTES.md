@@ -58,8 +58,8 @@
   LF, CR LF and a lone CR each end one line, in any mix, also for the line numbers in messages.
 - A file of decisions has commas between its cells, and its header's names are in lower case. One
   with only a header is allowed. An empty file, a stray or unclosed quote and a lone CR are refused.
-- A line's missing cells count as empty. A decision with text beyond the header's last column is
-  refused, since an unquoted comma may have moved its cells.
+- A line's missing cells count as empty. Any line with text beyond the header's last column is
+  refused, since an unquoted comma may have moved its decision. Empty extra cells are allowed.
 - `record`, `sheet` and `question` are plain digits, and `007` is 7. A reviewer's name has to be
   UTF-8, and names that differ in case are different reviewers. Any white space counts as a space.
 - An answer or a correction for a dropped record is checked like any other, before it's set aside.

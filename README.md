@@ -70,8 +70,9 @@ each run all the decisions so far. Its review.csv is the next round's queue.
     tmp/sheetscan settle tmp/scans.omr tmp/round1 demo/decisions.csv --expect 4
 
 A file's header must name `record`, `sheet`, `question`, `decision` and `reviewer` once each, in any
-order. Other columns, spaces around a cell and lines with no decision are ignored. Don't join files:
-a later line that has all five names is refused.
+order. Other columns, spaces around a cell and lines with no decision are ignored. But any line is
+refused if it has text beyond the header's last column, or has all five names again, as it does where
+two files were joined.
 
 | Decision, in either case | Is for |
 |-|-|

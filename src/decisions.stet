@@ -77,9 +77,7 @@ fn parse_rows(file: Frozen<Text>, contents: [u8]) -> List<Decision> {
   var found = List<Decision>()
   while rows.next() {
     origin = Origin { file, line: rows.line }
-
-    // The decisions of a file that was appended may be in another column.
-    if is_header(rows.row) { fail InvalidDecision { origin, problem: :second_header } }
+    check_layout(rows.row, columns) catch problem { fail InvalidDecision { origin, problem } }
     if cell(rows.row, columns.decision) == "" { continue }
 
     decision = parse_row(rows.row, columns, origin) catch problem {
@@ -113,6 +111,15 @@ fn find_column(header: [Text], name: Str) -> Size? {
   header.find_where(heading => unicode.trim(heading) == name)
 }
 
+// Even a row that seems to have no decision is checked, since an appended file or an unquoted comma
+// can put one in another column.
+fn check_layout(row: [Text], columns: Columns) {
+  if is_header(row) { fail Problem.second_header }
+  for column in columns.count..row.size {
+    if cell(row, column) != "" { fail Problem.too_many_cells }
+  }
+}
+
 // Only the byte order mark at the very start has been skipped, and an appended file keeps its own.
 fn is_header(row: [Text]) -> Bool {
   ["record", "sheet", "question", "decision", "reviewer"].all(name => {
@@ -126,11 +133,6 @@ fn cell(row: [Text], column: Size) -> Str {
 }
 
 fn parse_row(row: [Text], columns: Columns, origin: Origin) -> Decision {
-  // An unquoted comma moves the cells after it, so part of a note could pass for the decision.
-  for column in columns.count..row.size {
-    if cell(row, column) != "" { fail Problem.too_many_cells }
-  }
-
   record = number(cell(row, columns.record), :no_such_record)
   sheet = cell(row, columns.sheet)
   serial: Int? = if sheet == "" { none } else { number(sheet, :wrong_sheet) }

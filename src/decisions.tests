@@ -55,9 +55,10 @@ test "a spreadsheet's quotes, line endings and byte order mark are allowed" {
   ]
 }
 
-test "a line with no decision is ignored, whatever else it has" {
-  line = each("", " ", ",,,,", "1,7,3", "x,y,z, ,R1", `1,7,3,"",R1,more`)
+test "a line with no decision is ignored, unless it has text beyond the last column" {
+  line = each("", " ", ",,,,", "1,7,3", "x,y,z, ,R1", `1,7,3,"",R1, ,""`)
   expect parse("one.csv", "{heading}\n{line}\n") == []
+  expect_refusal("{heading}\n1,7,3,\"\",R1,more\n", 2, :too_many_cells)
 }
 
 test "the header has to name each column once" {
