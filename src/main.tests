@@ -701,6 +701,16 @@ test "a correction to another sheet's serial keeps both open" with scenarios {
   })
 }
 
+test "a correction to another record's scanned serial is refused" with scenarios {
+  with_tool(() => {
+    write_scans([samples.seven_abc(), samples.seven_cba(), samples.nine_bbc()])
+    write_decisions("one.csv", ["2,7,,serial 9,R1"])
+    expect run_command("settle scans out one.csv")
+      == refusal("record 2 can't be given serial 9, which another record was scanned with")
+    expect not io.exists("out")
+  })
+}
+
 test "corrections that aren't allowed make no folder" with scenarios {
   with_tool(() => {
     write_scans([samples.seven_cba(), samples.seven_abc(), samples.eight_abc()])
