@@ -202,6 +202,17 @@ fn settle_piece(edit results: Settlement, rest: [u8], book: Ledger) -> Size {
       and not ledger.is_dropped(own)
   }
 
+  // **Every question that's left in review is one for which an answer is taken.**
+  claim before Settlement.add_sheet(_, _, comparison, own) {
+    last settle.check(_, verdicts, _, was_repeated) returned _
+      and verdicts == comparison.verdicts
+      and every question, verdict in verdicts {
+        if settle.is_open(verdict, question + 1, own) {
+          settle.takes_an_answer(verdict, was_repeated)
+        }
+      }
+  }
+
   // **Nothing is dropped unless a reviewer said so.**
   claim before Settlement.add_dropped(_, serial, own) {
     serial == book.serials[at] and own == book.by_record[at] and ledger.is_dropped(own)

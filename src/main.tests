@@ -876,6 +876,15 @@ fn expect_settled(folder: Str, files: Str, modeled: settle_model.Results?) {
   }
 }
 
+// Answers each question that was left in the folder's queue, as the next round's reviewer would.
+fn expect_workable(folder: Str, files: Str) {
+  if not io.exists("./{folder}") { return }
+
+  questions = table_cells("{folder}/review.csv").filter(cells => cells[2] != "")
+  write_decisions("next.csv", questions.map(cells => "{cells[..3].join(",")},A,R9"))
+  expect run_command("settle scans next {files} next.csv").stderr == "" and io.exists("next")
+}
+
 test "settle agrees with the plain model, however the decisions are ordered or repeated" (
   sheets: [Reviewed; 4],
   seed: u64,
@@ -886,6 +895,7 @@ test "settle agrees with the plain model, however the decisions are ordered or r
     texts = lines.map(line => line.text())
     write_decisions("all.csv", texts)
     expect_settled("plain", "all.csv", tables.settle(lines))
+    expect_workable("plain", "all.csv")
 
     var mixed = texts + texts[..texts.size / 2], rng = random.new(seed)
     rng.shuffle(edit mixed)
@@ -941,5 +951,21 @@ test "each mix of drops and corrections on two pairs agrees with the model" with
 
     write_decisions("one.csv", lines.map(line => line.text()))
     expect_settled("out", "one.csv", tables.settle(lines))
+  })
+}
+
+test "each mix of drops and corrections beside a clear sheet leaves a queue that can be worked"
+    with scenarios {
+  with_tool(() => {
+    write_scans([
+      samples.seven_abc(),
+      samples.seven_cba(),
+      samples.seven_unclear(),
+      samples.nine_bbc(),
+    ])
+    words = ["", "drop", "serial 7", "serial 9", "serial 10"]
+    write_decisions("one.csv", ["1,7,,{words[each(0..5)]},R1", "2,7,,{words[each(0..5)]},R2"])
+    _ = run_command("settle scans out one.csv")
+    expect_workable("out", "one.csv")
   })
 }

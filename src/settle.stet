@@ -67,14 +67,17 @@ pub spec fn may_be_final(
   }
 }
 
+pub spec fn takes_an_answer(verdict: Verdict, was_repeated: Bool) -> Bool {
+  was_repeated or any reason in verdict.reasons { reason != :repeated_serial }
+}
+
 // `read` sends every question of a repeated serial to review, so `was_repeated` goes by the
 // scanned serials. The verdicts' own `repeated_serial` doesn't, and a correction may have added it.
 pub fn check(given: [Decision], verdicts: [Verdict], choices: ChoiceCount, was_repeated: Bool) {
   claim succeeds == every decision in given {
     if decision.ruling is :answer(question, answer) {
       1 <= question <= verdicts.size
-        and (was_repeated
-          or any reason in verdicts[question - 1].reasons { reason != :repeated_serial })
+        and takes_an_answer(verdicts[question - 1], was_repeated)
         and if answer is :single(choice) { choice < choices }
     }
   }
