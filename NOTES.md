@@ -2,11 +2,7 @@
 
 ## Open questions about the spec
 
-- Should a correction be refused if it gives a serial that another undropped record has, as scanned
-  or as corrected? It's allowed, and by rules 7 and 10 both stay open with `repeated_serial`, until
-  the correction is taken out of the files or its record is dropped. That can reopen a final sheet,
-  and what may be decided for that one still goes by `read`: if its serial wasn't repeated there, it
-  can't be dropped or corrected, and an answer that `read` accepted can't be decided.
+None.
 
 ## Rules that must always hold
 
@@ -32,6 +28,7 @@
 13. A correction never changes how any marks are read.
 14. No answer is accepted from a sheet that's read as reversed and has a row missing.
 15. No choice that's visible in every row read, of five or more, is accepted without a person.
+16. Every question that `settle` leaves in review is one for which it takes an answer.
 
 ## Other rules
 
@@ -65,7 +62,6 @@
 - An answer or a correction for a dropped record is checked like any other, before it's set aside.
 - A correction may give a record its own scanned serial. The record then keeps that serial, and
   still shares it with any other that does. It has a line in serials.csv.
-- Only a record that was scanned with a serial can keep it. One that's corrected to it doesn't count.
 - A refusal names one bad line, which may not be the first. `line N` is the line of the file on which
   that row starts, counting the header, blank lines and line breaks inside quotes.
 - A question can be `disputed` while its serial is still repeated, and by one reviewer alone. The

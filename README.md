@@ -87,8 +87,9 @@ when none of its questions is open.
 
 If two candidates used one serial, correct the mistaken one, and both sheets can become final.
 final.csv gives the new serial as `sheet`, while decisions and the other tables keep the scanned one.
-If another undropped record has the new serial, both stay open with `repeated_serial`, and
-serials.csv shows which correction did that.
+An undropped record can't be given a serial that another record was scanned with, unless it's its own
+too. Two that are corrected to one new serial both stay open with `repeated_serial`, and serials.csv
+shows which corrections did that.
 
 | File | Has a line for | With |
 |-|-|-|
@@ -104,7 +105,7 @@ spreadsheets, so a name that contains `;`, or starts with `=`, `+`, `-` or `@`, 
 |-|-|
 | 0 | No line is left to review, a sheet is final and, with `--expect N`, exactly N are. |
 | 1 | The results are saved, but a line is left, no sheet is final, or the number of final sheets isn't the one expected. |
-| 2 | As for `read`, or a decision was refused, a record was given two different serials, or no undropped record keeps a scanned serial. No folder is made, and the message names the file and line, the record or the sheet. |
+| 2 | As for `read`, or a decision was refused, a record was given two different serials or another record's, or no undropped record keeps a scanned serial. No folder is made, and the message names the file and line, the record or the sheet. |
 | 101 | As for `read`. |
 
 It takes up to twice as long as `read`, and about 200 bytes more memory for each decision.
@@ -175,9 +176,12 @@ exact words.
   serial, scanned or corrected, is final in two records. None is dropped without a decision to drop
   it, and each scanned serial is kept by an undropped record that was scanned with it.
 - **Corrections.** A sheet is final under the serial that a named reviewer gave that record, or else
-  under its scanned one. Nothing is settled if a record is given two. A correction never changes how
-  marks are read, or any reason but `repeated_serial`. Each corrected sheet that's final has one
-  line in serials.csv, with both serials. No dropped or uncorrected record has one.
+  under its scanned one. Nothing is settled if a record is given two, or an undropped one is given a
+  serial that only others were scanned with. A correction never changes how marks are read, or any
+  reason but `repeated_serial`. Each corrected sheet that's final has one line in serials.csv, with
+  both serials. No dropped or uncorrected record has one.
+- **The next round.** Each question that `settle` leaves open passes its check of which questions may
+  be answered. That a later run then takes the answer is only tested.
 - **Order.** Reordering or repeating a record's decisions changes neither how a question is settled
   or a serial corrected, nor the list of who decided it. That the whole folder is then the same is
   only tested.

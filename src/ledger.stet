@@ -17,6 +17,14 @@ pub CorrectionsDiffer is Shown {
   fn text(self) -> LogLine { "record {@record} is given two different serials" }
 }
 
+pub data SerialTaken { record: Int, serial: u32 }
+
+pub SerialTaken is Shown {
+  fn text(self) -> LogLine {
+    "record {@record} can't be given serial {@serial}, which another record was scanned with"
+  }
+}
+
 // Each list has an item for each record number, from 1 on. Damage has no serial.
 pub type Ledger {
   pub readonly serials: List<u32?>,
@@ -28,6 +36,13 @@ pub type Ledger {
   claim every serial: u32 { @repeated.has(serial) == (@serials.count_of(serial) > 1) }
   claim every serial: u32 {
     @still_repeated.has(serial) == (undropped(@serials, @by_record).count_of(serial) > 1)
+  }
+
+  // **No correction makes a repeat of a record whose scanned serial was its alone.**
+  claim every at, left in undropped(@serials, @by_record) {
+    if left is some(serial) and @still_repeated.has(serial) {
+      @serials[at] is some(scanned) and @repeated.has(scanned)
+    }
   }
 
 pub spec fn is_dropped(given: [Decision]) -> Bool {
@@ -56,6 +71,14 @@ pub spec fn undropped(serials: [u32?], by_record: [List<Decision>]) -> [u32?] {
   range_list(0, serials.size).map(at => {
     if at < by_record.size { serial_after(serials[at], by_record[at]) } else { serials[at] }
   })
+}
+
+// Whether the record is undropped, and corrected to a serial that only others were scanned with.
+spec fn takes_a_serial(scanned: u32?, given: [Decision], serials: [u32?]) -> Bool {
+  not is_dropped(given)
+    and correction_in(given) is some(said)
+    and scanned != said
+    and serials.has(said)
 }
 
 spec fn fits_record(decision: Decision, serials: [u32?]) -> Bool {
@@ -92,6 +115,24 @@ pub fn Ledger.new(take serials: List<u32?>, take given: List<Decision>) -> Ledge
     }
   }
 
+  // A correction is refused for taking another record's scanned serial only if it does, and none
+  // that does is let through.
+  claim if succeeds {
+    every at, own in result.by_record {
+      not takes_a_serial(result.serials[at], own, result.serials)
+    }
+  }
+
+  claim if fails SerialTaken(_) {
+    any at, scanned in old serials {
+      takes_a_serial(
+        scanned,
+        (old given).filter(decision => decision.record == at + 1),
+        old serials,
+      )
+    }
+  }
+
   repeated = records.repeated_among(known(serials))
   by_record = group(given, serials, repeated)
   if by_record.find_where(own => has_two_corrections(own)) is some(at) {
@@ -108,7 +149,39 @@ pub fn Ledger.new(take serials: List<u32?>, take given: List<Decision>) -> Ledge
     fail NoRecordLeft { serial }
   }
 
+  // By now, `kept` has every scanned serial.
+  for at, found in left {
+    if found is some(serial) and found != serials[at] and kept.has(serial) {
+      fail SerialTaken { record: at + 1, serial }
+    }
+  }
+
+  prove every at, found in left {
+    if found is not none and found != serials[at] {
+      serials[at] is some(scanned) and repeated.has(scanned)
+    }
+  }
+
+  prove every serial: u32 {
+    if serials.has(serial) { left.count_of(serial) <= serials.count_of(serial) }
+  } by {
+    gains_no_record(serial, serials, left)
+  }
+
   Ledger { serials, by_record, repeated, still_repeated: records.repeated_among(known(left)) }
+}
+
+proof fn gains_no_record(serial: u32, serials: [u32?], left: [u32?]) {
+  require left.size == serials.size
+  require every at, found in left {
+    if found == serial { serials[at] == serial }
+  }
+
+  claim left.count_of(serial) <= serials.count_of(serial)
+
+  if left.size > 0 {
+    gains_no_record(serial, serials[..left.size - 1], left[..left.size - 1])
+  }
 }
 
 fn known(serials: [u32?]) -> List<u32> {

@@ -46,10 +46,16 @@ test "a corrected record leaves its scanned serial, and shares its new one" {
   expect Ledger.new(in_file, [moved, moved]).still_repeated.keys() == [7]
   expect Ledger.new(in_file, [moved, decision(4, 7, :serial(10))]).still_repeated.is_empty()
 
-  taken = u32(each(0, 7, 9))
+  taken = u32(each(7, 9))
   clash = decision(4, 7, :serial(taken))
   expect Ledger.new(in_file, [moved, clash]).still_repeated.keys() == [taken]
   expect Ledger.new(in_file, [moved, clash, decision(4, 7, :drop)]).still_repeated.is_empty()
+}
+
+test "only a dropped record can be given a serial that others were scanned with" {
+  given = [decision(1, 7, :serial(9)), decision(4, 7, :serial(0))]
+  expect Ledger.new(in_file + each([], [0]), given) fails SerialTaken { record: 4, serial: 0 }
+  expect Ledger.new(in_file, given + [decision(4, 7, :drop)]).still_repeated.is_empty()
 }
 
 test "neither damage nor a sheet with its own serial can be corrected" {
@@ -69,7 +75,8 @@ test "a record can't be given two serials, even if it's dropped" {
 test "a serial has to be kept by a record that was scanned with it" {
   pairs: List<u32?> = [7, 7, 8, 8]
   moved = [decision(1, 7, :serial(9)), decision(3, 8, :serial(7))]
-  expect Ledger.new(pairs, moved + [decision(2, 7, :serial(7))]) succeeds
+  expect Ledger.new(pairs, [moved[0], decision(2, 7, :serial(7))]) succeeds
+  expect Ledger.new(pairs, moved + [decision(2, 7, :serial(7))]) fails SerialTaken { record: 3, .. }
   expect Ledger.new(pairs, moved + [decision(2, 7, each(:drop, :serial(10)))]) fails NoRecordLeft {
     serial: 7,
   }

@@ -6,7 +6,7 @@ import error
 import io
 import ./batch
 import ./decisions { Decision, InvalidDecision }
-import ./ledger { CorrectionsDiffer, NoRecordLeft }
+import ./ledger { CorrectionsDiffer, NoRecordLeft, SerialTaken }
 import ./legacy { Legacy }
 import ./listing { InvalidLine }
 import ./records
@@ -130,6 +130,7 @@ fn main() -> u8 {
       InvalidDecision(reason) => io.report(2, "sheetscan: {reason}")
       CorrectionsDiffer(reason) => io.report(2, "sheetscan: {reason}")
       NoRecordLeft(reason) => io.report(2, "sheetscan: {reason}")
+      SerialTaken(reason) => io.report(2, "sheetscan: {reason}")
       io.Error(reason) => io.report(2, "sheetscan: {reason}")
       error.Error(reason) => io.report(2, "sheetscan: {reason}")
     }

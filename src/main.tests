@@ -685,19 +685,28 @@ test "a drop sets a correction aside, and the records that are left still share 
   })
 }
 
-test "a correction to another sheet's serial keeps both open" with scenarios {
+test "two records that are corrected to one new serial both stay open" with scenarios {
   with_tool(() => {
-    write_scans([samples.eight_abc(), samples.seven_cba(), samples.seven_abc()])
-    write_decisions("one.csv", ["3,7,,serial 8,R1"])
+    write_scans([
+      samples.seven_abc(),
+      samples.seven_cba(),
+      samples.nine_bbc(),
+      samples.eight_abc(),
+      marked(8, "CBA"),
+      marked(8, "CBA"),
+    ])
+    write_decisions("one.csv", [
+      "2,7,,serial 9,R1",
+      "2,7,,drop,R1",
+      "4,8,,serial 8,R1",
+      "5,8,,serial 10,R1",
+      "6,8,,serial 10,R2",
+      "6,8,1,C,R2",
+    ])
     expect run_command("settle scans out one.csv")
-      == CommandResult { exit_code: 1, stdout: settled(final: 1, open: 2, left: 6) }
+      == CommandResult { exit_code: 1, stdout: settled(final: 3, open: 2, dropped: 1, left: 6) }
     expect table_lines("out/review.csv")[2..4]
-      == ["1,8,3,repeated_serial,C,C,4 8 55,", "3,7,1,repeated_serial,A,A,54 9 4,"]
-
-    // That's no way to overrule an answer that `read` accepted.
-    write_decisions("two.csv", ["1,8,1,B,R1"])
-    expect run_command("settle scans again one.csv two.csv")
-      == refusal(`"two.csv": line 2: that isn't a question that was sent to review`)
+      == ["5,8,3,repeated_serial,A,A,55 5 5,", "6,8,1,repeated_serial,C,C,5 5 55,"]
   })
 }
 

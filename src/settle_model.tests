@@ -74,6 +74,13 @@ pub fn Tables.settle(self, lines: [Line]) -> Results? {
     if row[1] != "" and not @holders(lines, row[1]).any(holder => holder[1] == row[1]) {
       return none
     }
+
+    serial = right_serial(lines, row[0], row[1])
+    if drops(lines, row[0]).is_empty()
+        and serial != row[1]
+        and @sheets.any(other => other[1] == serial) {
+      return none
+    }
   }
 
   var results = Results {}
