@@ -71,8 +71,8 @@ each run all the decisions so far. Its review.csv is the next round's queue.
 
 A file's header must name `record`, `sheet`, `question`, `decision` and `reviewer` once each, in any
 order. Other columns, spaces around a cell and lines with no decision are ignored. But any line is
-refused if it has text beyond the header's last column, or has all five names again, as it does where
-two files were joined.
+refused if it has text beyond the header's last column, or has all five names again, as it does
+where two files were joined.
 
 | Decision, in either case | Is for |
 |-|-|
@@ -115,12 +115,19 @@ It takes up to twice as long as `read`, and about 200 bytes more memory for each
 - The record and the printed form are made up, and legacy/omr.h describes them. The darkness limits
   in NOTES.md stand until there are real scans to check them against.
 - One blot can send a whole sheet to review, since a light pencil with a blot looks just like a
-  sheet of erasures with one real mark. A lost first or last row always does, and so does any lost
-  row of a reversed sheet.
+  sheet of erasures with one real mark. A lost first or last row always does, and so does any
+  lost row of a reversed sheet.
 - A form that's printed a centimetre too high and also fed reversed gives the same record as a good
   one. Both readers read it backward, and its wrong answers are accepted.
 - Dark erasures on a sheet with no real mark look like a light pencil, so they're accepted wherever
   the old reader takes them for marks too.
+- A false timing mark on a misprinted form, a streak down part of a sheet, and rows from a stopped
+  sensor can pass for answers or blanks.
+- A decision in the wrong column, or inside another line's quotes, isn't seen.
+- Decisions aren't tied to one file of scans, and a correction is trusted even for an exact copy.
+- A listing or a file of decisions that's cut inside its last number reads as whole.
+- A drop covers damage that later joins its run, and overrides a correction. Only `--expect` notices
+  the lost sheet.
 - Neither `read` nor `settle` scores, or takes an answer key.
 
 ## How sure it is
@@ -180,8 +187,8 @@ exact words.
   serial that only others were scanned with. A correction never changes how marks are read, or any
   reason but `repeated_serial`. Each corrected sheet that's final has one line in serials.csv, with
   both serials. No dropped or uncorrected record has one.
-- **The next round.** Each question that `settle` leaves open passes its check of which questions may
-  be answered. That a later run then takes the answer is only tested.
+- **The next round.** Each question that `settle` leaves open passes its check of which questions
+  may be answered. That a later run then takes the answer is only tested.
 - **Order.** Reordering or repeating a record's decisions changes neither how a question is settled
   or a serial corrected, nor the list of who decided it. That the whole folder is then the same is
   only tested.

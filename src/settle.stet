@@ -72,7 +72,7 @@ pub spec fn takes_an_answer(verdict: Verdict, was_repeated: Bool) -> Bool {
 }
 
 // `read` sends every question of a repeated serial to review, so `was_repeated` goes by the
-// scanned serials. The verdicts' own `repeated_serial` doesn't, and a correction may have added it.
+// scanned serials. The verdicts' own `repeated_serial` goes by the drops and corrections too.
 pub fn check(given: [Decision], verdicts: [Verdict], choices: ChoiceCount, was_repeated: Bool) {
   claim succeeds == every decision in given {
     if decision.ruling is :answer(question, answer) {
