@@ -87,9 +87,9 @@ when none of its questions is open.
 
 If two candidates used one serial, correct the mistaken one, and both sheets can become final.
 final.csv gives the new serial as `sheet`, while decisions and the other tables keep the scanned one.
-An undropped record can't be given a serial that another record was scanned with, unless it's its own
-too. Two that are corrected to one new serial both stay open with `repeated_serial`, and serials.csv
-shows which corrections did that.
+An undropped record can't be given a serial that another record was scanned with, unless it's its
+own too. Two that are corrected to one new serial both stay open with `repeated_serial`, and
+serials.csv shows which corrections did that.
 
 | File | Has a line for | With |
 |-|-|-|
@@ -118,7 +118,8 @@ It takes up to twice as long as `read`, and about 200 bytes more memory for each
   sheet of erasures with one real mark. A lost first or last row always does, and so does any
   lost row of a reversed sheet.
 - A form that's printed a centimetre too high and also fed reversed gives the same record as a good
-  one. Both readers read it backward, and its wrong answers are accepted.
+  one. Both readers read it backward, and its wrong answers are accepted. Fed upright, it's taken
+  for a reversed sheet, so the new reader proposes its answers backward.
 - Dark erasures on a sheet with no real mark look like a light pencil, so they're accepted wherever
   the old reader takes them for marks too.
 - A false timing mark on a misprinted form, a streak down part of a sheet, and rows from a stopped
