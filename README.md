@@ -15,7 +15,8 @@ Building needs a C compiler. Keep the folder sheetscan.foreign beside the progra
     tmp/sheetscan read tmp/scans.omr tmp/results --expect 4
 
 `pack` turns a text listing into records with the old C packer. `read` makes a new folder, whole or
-not at all, and prints totals. 100,000 sheets of 100 questions take about 10 seconds and 200 MB, or
+not at all, and prints totals. It refuses a folder that exists, so that it never replaces a queue
+that someone is working on. 100,000 sheets of 100 questions take about 10 seconds and 200 MB, or
 500 MB if they all go to review.
 
 A file has no count of its records, so one that's cut exactly between two looks complete. To catch
