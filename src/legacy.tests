@@ -1,12 +1,7 @@
 // These tests call the real C code, in its sandbox.
 import codec
-import ./samples { AnyScan }
+import ./samples { AnyScan, old_reading }
 import ./scan { Darkness, Row }
-
-fn old_answers(sheet: Scan) -> List<Answer> {
-  reading = Legacy.read(Legacy.pack(sheet)) else panic("it was just packed")
-  reading.answers
-}
 
 test "a record has the layout that omr.h gives" {
   rows: List<Row> = [
@@ -41,7 +36,7 @@ test "a record that is damaged, cut short or too long is refused" {
 }
 
 test "a bubble is a mark from darkness 28" {
-  expect old_answers(samples.upright([[0, 27], [0, 28], [28, 63]]))
+  expect old_reading(samples.upright([[0, 27], [0, 28], [28, 63]])).answers
     == [:blank, :single(1), :multiple]
 }
 
@@ -55,12 +50,12 @@ test "any two or more marks are a multiple answer" {
       else => :multiple
     }
 
-    expect old_answers(samples.upright([bubbles])) == [expected]
+    expect old_reading(samples.upright([bubbles])).answers == [expected]
   }
 }
 
 test "its known faults: a missing row shifts answers, and a reversed sheet is read backward" {
   sheet = samples.upright([[50, 0, 0], [50, 0, 0], [0, 50, 0]])
-  expect old_answers(samples.without_row(sheet, 0)) == [:single(0), :single(1), :blank]
-  expect old_answers(samples.reversed(sheet)) == [:single(1), :single(2), :single(2)]
+  expect old_reading(samples.without_row(sheet, 0)).answers == [:single(0), :single(1), :blank]
+  expect old_reading(samples.reversed(sheet)).answers == [:single(1), :single(2), :single(2)]
 }

@@ -41,10 +41,6 @@ test "pack counts a line for each kind of ending" with scenarios {
   })
 }
 
-fn abc(serial: u32 = 1001) -> Scan {
-  Scan { ..samples.upright([[45, 2, 14], [2, 45, 3], [3, 2, 45]]), serial }
-}
-
 fn write_scans(scans: [Scan]) {
   write_file("scans", scans.flat_map(sheet => Legacy.pack(sheet)))
 }
@@ -76,15 +72,6 @@ test "read writes the three tables, and prints totals" with scenarios {
   })
 }
 
-// A sheet of three choices, with a firm mark on each of these letters. A dash is left blank.
-fn marked(serial: u32, letters: Str) -> Scan {
-  rows = letters.bytes.map(letter => {
-    List.filled_by(3, choice => Darkness(if letter == 'A' + choice { 55 } else { 5 }))
-  })
-
-  Scan { ..samples.upright(rows), serial }
-}
-
 fn faultless(sheets: Int, accepted: Int, to_review: Int, changed: Int) -> CommandResult {
   stdout = """
     sheets read: {sheets}
@@ -101,9 +88,9 @@ fn faultless(sheets: Int, accepted: Int, to_review: Int, changed: Int) -> Comman
 test "a lost middle row sends a whole sheet to review only if it's reversed" with scenarios {
   with_tool(() => {
     write_scans([
-      samples.reversed(samples.without_row(marked(7, "ACBCBAC"), 5)),
-      samples.reversed(marked(8, "ACBBBBC")),
-      samples.without_row(marked(9, "ABCAABC"), 3),
+      samples.reversed(samples.without_row(samples.answered(7, "ACBCBAC"), 5)),
+      samples.reversed(samples.answered(8, "ACBBBBC")),
+      samples.without_row(samples.answered(9, "ABCAABC"), 3),
     ])
 
     expect run_command("read scans out") == faultless(3, accepted: 8, to_review: 13, changed: 10)
@@ -114,9 +101,9 @@ test "a lost middle row sends a whole sheet to review only if it's reversed" wit
 test "a streak isn't accepted, on an unmarked sheet or in a marked one's unanswered rows"
     with scenarios {
   with_tool(() => {
-    var streaked = marked(8, "BC--B-C")
+    var streaked = samples.answered(8, "BC--B-C")
     for edit row in streaked.rows { row.bubbles[0] = 45 }
-    write_scans([marked(7, "AAAAAAA"), streaked])
+    write_scans([samples.answered(7, "AAAAAAA"), streaked])
     expect run_command("read scans out") == faultless(2, accepted: 0, to_review: 14, changed: 0)
     expect table_lines("out/review.csv")[8..10]
       == ["2,8,2,multiple_marks,multiple,multiple,45 5 55,", "2,8,3,may_be_streak,A,A,45 5 5,"]
@@ -128,12 +115,12 @@ test "a streak isn't accepted, on an unmarked sheet or in a marked one's unanswe
 
 test "a streak has to show, however faintly, in all of five or more rows read" with scenarios {
   with_tool(() => {
-    var faint = marked(8, "AAAAABA")
+    var faint = samples.answered(8, "AAAAABA")
     faint.rows[5].bubbles[0] = 19
-    var four = marked(9, "AAAAAAA"), five = marked(10, "AAAAAAA")
+    var four = samples.answered(9, "AAAAAAA"), five = samples.answered(10, "AAAAAAA")
     four.rows.remove_range(3, 6)
     five.rows.remove_range(4, 6)
-    write_scans([marked(7, "AAAAABA"), faint, four, five])
+    write_scans([samples.answered(7, "AAAAABA"), faint, four, five])
     expect run_command("read scans out") == faultless(4, accepted: 11, to_review: 17, changed: 2)
   })
 }
@@ -178,8 +165,8 @@ test "an empty file is refused, and makes no folder" with scenarios {
 
 test "damage is queued and exits with 1, and the sheets around it are read" with scenarios {
   with_tool(() => {
-    record = Legacy.pack(abc())
-    write_file("scans", concat([record, record[..20], record[1..], Legacy.pack(abc(1002))]))
+    record = Legacy.pack(samples.abc())
+    write_file("scans", concat([record, record[..20], record[1..], Legacy.pack(samples.abc(1002))]))
     outcome = run_command("read scans out")
     expect outcome.exit_code == 1 and outcome.stdout.contains("runs of damaged bytes: 1")
     expect table_lines("out/answers.csv").size == 6
@@ -189,7 +176,7 @@ test "damage is queued and exits with 1, and the sheets around it are read" with
 
 test "even one stray byte at either end of the file is reported" with scenarios {
   with_tool(() => {
-    write_file("scans", concat(["O", Legacy.pack(abc()), "\n"]))
+    write_file("scans", concat(["O", Legacy.pack(samples.abc()), "\n"]))
     expect run_command("read scans out").exit_code == 1
     expect table_lines("out/sheets.csv") == [
       "1,,0,1,damaged_record,,,,,,",
@@ -201,8 +188,8 @@ test "even one stray byte at either end of the file is reported" with scenarios 
 
 test "a raw value that differs is queued and exits with 1" with scenarios {
   with_tool(() => {
-    write_scans([abc()])
-    var misread = abc()
+    write_scans([samples.abc()])
+    var misread = samples.abc()
     misread.rows[0].bubbles[1] += 1
     Legacy.read.answer_next(Legacy.read(Legacy.pack(misread)))
 
@@ -217,13 +204,13 @@ test "each run of damage is counted, and each sheet whose raw values differ" wit
     count = each(2, 3)
     var file = List<u8>()
     for at in 0..count {
-      file.append(Legacy.pack(abc(u32(at))))
+      file.append(Legacy.pack(samples.abc(u32(at))))
       Legacy.read.answer_next(none)
     }
 
     runs = each(0, 2, 3)
     for at in 0..runs {
-      file.append(concat(["?", Legacy.pack(abc(u32(count + at)))]))
+      file.append(concat(["?", Legacy.pack(samples.abc(u32(count + at)))]))
     }
 
     write_file("scans", file)
@@ -292,10 +279,12 @@ test "a serial is repeated even by a refused record of another form, whose raw v
     with scenarios {
   with_tool(() => {
     serial = each(0, u32.max_value())
-    write_scans([Scan { ..samples.upright([[45, 2]]), serial, length: 0 }, abc(serial)])
+    write_scans([Scan { ..samples.upright([[45, 2]]), serial, length: 0 }, samples.abc(serial)])
 
     // The old reader refuses the first record, or finds another serial in it.
-    Legacy.read.answer_next(if each(true, false) { Legacy.read(Legacy.pack(abc())) } else { none })
+    Legacy.read.answer_next(
+      if each(true, false) { Legacy.read(Legacy.pack(samples.abc())) } else { none }
+    )
     expect run_command("read scans out").stdout.lines()[5] == "sheets with a repeated serial: 2"
     expect table_lines("out/review.csv") == [
       "1,{serial},1,raw_values_differ wrong_length repeated_serial,,,,",
@@ -325,7 +314,7 @@ test "a fresh scan of a damaged record isn't a repeat" with scenarios {
 
 test "too few sheets or too many exit with 1, and the saved files are the same" with scenarios {
   with_tool(() => {
-    fed = [samples.seven_abc(), samples.eight_cab(), samples.nine_bbc(), abc()]
+    fed = [samples.seven_abc(), samples.eight_cab(), samples.nine_bbc(), samples.abc()]
     count = each(1..=4)
     write_scans(fed[..count])
     stdout = """
@@ -351,10 +340,14 @@ test "too few sheets or too many exit with 1, and the saved files are the same" 
 
 test "the expected number of sheets never clears another fault" with scenarios {
   with_tool(() => {
-    write_scans([abc(1), abc(2)])
+    write_scans([samples.abc(1), samples.abc(2)])
     match each(0..3) {
-      0 => write_scans([abc(1), abc(1)])
-      1 => write_file("scans", concat([Legacy.pack(abc(1)), "?", Legacy.pack(abc(2))]))
+      0 => write_scans([samples.abc(1), samples.abc(1)])
+      1 => write_file("scans", concat([
+        Legacy.pack(samples.abc(1)),
+        "?",
+        Legacy.pack(samples.abc(2)),
+      ]))
       else => Legacy.read.answer_next(none)
     }
 
@@ -365,7 +358,7 @@ test "the expected number of sheets never clears another fault" with scenarios {
 
 test "--expect takes one whole number from 1 up" with scenarios {
   with_tool(() => {
-    write_scans([abc()])
+    write_scans([samples.abc()])
     value = each("0", "-1", "1.5", "1.0", "1e0", "0x1", "one", "' 1'", "''", "", "2 --expect 1")
     outcome = run_command("read scans out --expect {value}")
     expect outcome.exit_code == 2 and outcome.stdout == "" and outcome.stderr.contains("--expect")
@@ -396,7 +389,7 @@ test "an answer key that's scanned with the batch changes nothing on a candidate
 
 test "results that exist are left alone" with scenarios {
   with_tool(() => {
-    write_scans([abc()])
+    write_scans([samples.abc()])
     write_file("out/review.csv", "half done")
     expect run_command("read scans out") == refusal("\"out\": it already exists")
     expect read_file("out/review.csv") == "half done"
@@ -406,15 +399,15 @@ test "results that exist are left alone" with scenarios {
 
 test "whatever fails, the results are whole or absent" with scenarios {
   with_tool(() => {
-    write_scans([abc(), samples.without_row(abc(), 1)])
+    write_scans([samples.abc(), samples.without_row(samples.abc(), 1)])
     check_all_or_nothing("read scans out")
   })
 }
 
 test "two runs into one folder never mix their results" with scenarios {
   with_tool(() => {
-    write_scans([abc()])
-    write_file("others", Legacy.pack(samples.reversed(abc())))
+    write_scans([samples.abc()])
+    write_file("others", Legacy.pack(samples.reversed(samples.abc())))
     check_concurrent("read scans out", "read others out", busy: ["busy"])
   })
 }
@@ -692,8 +685,8 @@ test "two records that are corrected to one new serial both stay open" with scen
       samples.seven_cba(),
       samples.nine_bbc(),
       samples.eight_abc(),
-      marked(8, "CBA"),
-      marked(8, "CBA"),
+      samples.answered(8, "CBA"),
+      samples.answered(8, "CBA"),
     ])
     write_decisions("one.csv", [
       "2,7,,serial 9,R1",
@@ -742,7 +735,7 @@ test "corrections that aren't allowed make no folder" with scenarios {
 
 test "settle refuses what read does, and needs a file of decisions" with scenarios {
   with_tool(() => {
-    write_scans([abc()])
+    write_scans([samples.abc()])
     write_file("empty", "")
     write_decisions("one.csv", [])
     expect run_command("settle empty out one.csv") == refusal("the file of scans is empty")
@@ -760,7 +753,7 @@ test "settle refuses what read does, and needs a file of decisions" with scenari
 
 test "whatever fails, a settlement is whole or absent" with scenarios {
   with_tool(() => {
-    write_scans([abc(), abc(), samples.seven_unclear()])
+    write_scans([samples.abc(), samples.abc(), samples.seven_unclear()])
     write_decisions("one.csv", ["1,1001,,drop,R1"])
     check_all_or_nothing("settle scans out one.csv")
   })
@@ -768,7 +761,7 @@ test "whatever fails, a settlement is whole or absent" with scenarios {
 
 test "two settlements into one folder never mix" with scenarios {
   with_tool(() => {
-    write_scans([abc(), abc()])
+    write_scans([samples.abc(), samples.abc()])
     write_decisions("one.csv", ["1,1001,,drop,R1"])
     write_decisions("two.csv", ["2,1001,,drop,R2"])
     check_concurrent("settle scans out one.csv", "settle scans out two.csv", busy: ["busy"])

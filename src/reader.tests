@@ -1,13 +1,9 @@
-import ./samples
+import ./samples { abcd }
 import ./scan { Answer }
 
 fn answers(scan: Scan) -> List<Answer?> {
   reading = read_sheet(scan)
   List.filled_by(scan.questions, question => reading.response(question)?.judgment.answer)
-}
-
-fn abcd() -> Scan {
-  samples.upright([[45, 2, 3, 2], [2, 45, 3, 2], [14, 2, 45, 2], [2, 2, 3, 45]])
 }
 
 test "a sheet is read either way up" {

@@ -1,20 +1,10 @@
-import ./legacy { Legacy }
-import ./samples
-
-fn Report.add_compared(edit self, offset: Size, scan: Scan) {
-  record = Legacy.pack(scan)
-  @add_sheet(
-    offset,
-    record.size,
-    scan,
-    review.compare(scan, Legacy.read(record), is_repeated: false),
-  )
-}
+import ./samples { compared }
 
 fn mixed_batch() -> Report {
   sheet = samples.upright([[45, 2, 14], [2, 45, 3], [3, 2, 2], [2, 3, 45], [45, 2, 22], [2, 2, 45]])
+  torn = samples.without_row(sheet, 3)
   var report = Report.new()
-  report.add_compared(0, samples.without_row(sheet, 3))
+  report.add_sheet(0, 37, torn, compared(torn))
   report.add_damage(37, 5)
 
   short = Scan { ..samples.upright([[45, 2]]), serial: 7, length: 0 }
@@ -64,13 +54,14 @@ test "every record has a line, and is counted" {
 }
 
 test "the last of eight choices, several erasures and a double mark are spelled out" {
-  var report = Report.new()
-  report.add_compared(0, samples.upright([
+  sheet = samples.upright([
     [12, 2, 2, 2, 2, 2, 13, 45],
     [2, 2, 2, 2, 45, 45, 2, 2],
     [2, 2, 2, 2, 2, 2, 2, 12],
-  ]))
+  ])
 
+  var report = Report.new()
+  report.add_sheet(0, 41, sheet, compared(sheet))
   expect report.take_answers().lines()[1..] == [
     "1,1001,1,H,H,H,12 2 2 2 2 2 13 45,AG",
     "1,1001,2,review,multiple,multiple,2 2 2 2 45 45 2 2,",

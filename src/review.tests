@@ -1,44 +1,30 @@
-import ./legacy { Legacy }
-import ./samples
+import ./samples { abbc, compared, old_reading }
 import ./scan { Darkness }
 
-fn old_reading(scan: Scan) -> OldReading {
-  Legacy.read(Legacy.pack(scan)) else panic("it was just packed")
-}
-
-fn compare_alone(scan: Scan, previous: OldReading?) -> Comparison {
-  compare(scan, previous, is_repeated: false)
-}
-
 fn reasons(scan: Scan) -> List<List<Reason>> {
-  compare_alone(scan, old_reading(scan)).verdicts.map(verdict => verdict.reasons)
+  compared(scan).verdicts.map(verdict => verdict.reasons)
 }
 
 fn accepted(scan: Scan) -> List<Answer?> {
-  compare_alone(scan, old_reading(scan)).verdicts.map(verdict => verdict.accepted())
-}
-
-// A sheet whose answers are A, B, B and C.
-fn marked(darkness: Darkness) -> Scan {
-  samples.upright([[darkness, 2, 3], [2, darkness, 3], [3, darkness, 2], [2, 3, darkness]])
+  compared(scan).verdicts.map(verdict => verdict.accepted())
 }
 
 test "answers that both readers agree on stand" {
-  comparison = compare_alone(marked(45), old_reading(marked(45)))
+  comparison = compared(abbc())
   expect comparison.raw_values_match
   expect comparison.verdicts.map(verdict => verdict.accepted())
     == [:single(0), :single(1), :single(1), :single(2)]
 }
 
 test "light marks that the old reader missed are proposed, and go to review" {
-  verdict = compare_alone(marked(22), old_reading(marked(22))).verdicts[0]
+  verdict = compared(abbc(darkness: 22)).verdicts[0]
   expect verdict == Verdict { new_answer: :single(0), old_answer: :blank, reasons: [:changed] }
   expect verdict.accepted() is none
 }
 
 test "an erasure that the old reader took for a second mark goes to review" {
   scan = samples.upright([[62, 10, 10], [10, 62, 10], [29, 10, 62]])
-  expect compare_alone(scan, old_reading(scan)).verdicts[2]
+  expect compared(scan).verdicts[2]
     == Verdict { new_answer: :single(2), old_answer: :multiple, reasons: [:changed] }
 }
 
@@ -58,36 +44,36 @@ test "a light mark isn't overlooked on the clean part of a sheet that's mostly g
 }
 
 test "a doubt goes to review even if the readers agree" {
-  var scan = marked(45)
+  var scan = abbc()
   scan.rows[0].bubbles[1] = 22
   scan.rows[1].bubbles[0] = 45
   expect reasons(scan) == [[:doubtful(:unclear_mark)], [:doubtful(:multiple_marks)], [], []]
 }
 
 test "a doubt doesn't hide a change, or that the raw values differ" {
-  var scan = marked(62)
+  var scan = abbc(darkness: 62)
   scan.rows[0].bubbles[1] = 30
   expect reasons(scan)[0] == [:doubtful(:unclear_mark), :changed]
-  expect compare_alone(scan, none).verdicts[0].reasons
+  expect compare(scan, none, is_repeated: false).verdicts[0].reasons
     == [:raw_values_differ, :doubtful(:unclear_mark)]
 }
 
 test "what the old reader shifted or read backward goes to review" {
-  expect reasons(samples.without_row(marked(45), 1)) == [[], [:missing_row], [:changed], [:changed]]
+  expect reasons(samples.without_row(abbc(), 1)) == [[], [:missing_row], [:changed], [:changed]]
   expect reasons(samples.reversed(samples.upright([[45, 2, 3], [2, 45, 3], [45, 3, 2]])))
     == [[:changed], [], [:changed]]
 }
 
 // Its timing marks are those of a good form that lost its last row.
 test "a form that's printed a row too high, and loses its first row, has no answer accepted" {
-  scan = samples.without_row(samples.moved(marked(45), -40), 0)
+  scan = samples.without_row(samples.moved(abbc(), -40), 0)
   expect accepted(scan) == [none, none, none, none]
 }
 
 test "a sheet without its last row has its answers proposed, but they may be shifted" {
-  scan = samples.without_row(marked(45), 3)
+  scan = samples.without_row(abbc(), 3)
   expect reasons(scan) == [[:may_be_shifted], [:may_be_shifted], [:may_be_shifted], [:missing_row]]
-  expect compare_alone(scan, old_reading(scan)).verdicts.map(verdict => verdict.new_answer)
+  expect compared(scan).verdicts.map(verdict => verdict.new_answer)
     == [:single(0), :single(1), :single(1), none]
 }
 
@@ -118,11 +104,11 @@ test "a streak gives way to any other doubt, but doesn't hide a change" {
 
 test "all of a sheet that can't be placed goes to review" {
   slipped: List<Reason> = [:refused(:wrong_length)]
-  expect reasons(Scan { ..marked(45), length: 460 }) == List.filled(4, slipped)
+  expect reasons(Scan { ..abbc(), length: 460 }) == List.filled(4, slipped)
 }
 
 test "one raw value that differs sends the whole sheet to review" {
-  var misread = marked(45)
+  var misread = abbc()
   match each(0..4) {
     0 => misread.rows[3].bubbles[0] += 1
     1 => misread.rows[3].position += 1
@@ -130,8 +116,8 @@ test "one raw value that differs sends the whole sheet to review" {
     else => misread.questions = 1
   }
 
-  comparison =
-    compare_alone(marked(45), if each(true, false) { old_reading(misread) } else { none })
+  previous: OldReading? = if each(true, false) { old_reading(misread) } else { none }
+  comparison = compare(abbc(), previous, is_repeated: false)
   expect not comparison.raw_values_match
   expect comparison.verdicts.all(verdict => verdict.reasons == [:raw_values_differ])
 }

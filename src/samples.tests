@@ -1,6 +1,8 @@
-// Sheets for the tests of every module. The form's measurements are written out again here, from
-// legacy/omr.h, so that a slip in the reader's copy of them fails a test.
+// Sheets and decisions for the tests of every module. The form's measurements are written out again
+// here, from legacy/omr.h, so that a slip in the reader's copy of them fails a test.
 import ./decisions { Decision, Origin, Reviewer, Ruling }
+import ./legacy { Legacy, OldReading }
+import ./review { Comparison }
 import ./scan { ChoiceCount, Darkness, Position, QuestionCount, Row, Scan }
 
 // A sheet that was fed perfectly, with these bubbles for each question.
@@ -31,6 +33,28 @@ pub fn moved(sheet: Scan, distance: Int) -> Scan {
 
 pub fn without_row(sheet: Scan, at: Int) -> Scan {
   Scan { ..sheet, rows: sheet.rows[..at] + sheet.rows[at + 1..] }
+}
+
+// A sheet of three choices, with a firm mark on each of these letters. A dash is left blank.
+pub fn answered(serial: u32, letters: Str) -> Scan {
+  rows = letters.bytes.map(letter => {
+    List.filled_by(3, choice => Darkness(if letter == 'A' + choice { 55 } else { 5 }))
+  })
+
+  Scan { ..upright(rows), serial }
+}
+
+// Each of these is named for its answers. In the first, question 1's C was erased.
+pub fn abc(serial: u32 = 1001) -> Scan {
+  Scan { ..upright([[45, 2, 14], [2, 45, 3], [3, 2, 45]]), serial }
+}
+
+pub fn abbc(darkness: Darkness = 45) -> Scan {
+  upright([[darkness, 2, 3], [2, darkness, 3], [3, darkness, 2], [2, 3, darkness]])
+}
+
+pub fn abcd() -> Scan {
+  upright([[45, 2, 3, 2], [2, 45, 3, 2], [14, 2, 45, 2], [2, 2, 3, 45]])
 }
 
 // Three questions of three choices, with the small errors that a scanner makes.
@@ -100,6 +124,16 @@ pub fn largest() -> Scan {
     length: 0xffff,
     rows: List.filled(255, row),
   }
+}
+
+// What the old reader makes of the sheet, once the old packer has packed it.
+pub fn old_reading(sheet: Scan) -> OldReading {
+  Legacy.read(Legacy.pack(sheet)) else panic("it was just packed")
+}
+
+// Both readers' readings of the sheet, and the verdict on each of its questions.
+pub fn compared(sheet: Scan, is_repeated: Bool = false) -> Comparison {
+  review.compare(sheet, old_reading(sheet), is_repeated)
 }
 
 // The text that `pack` takes.

@@ -1,17 +1,11 @@
-import ./legacy { Legacy }
-import ./samples { decision }
-
-fn verdicts_of_seven(is_repeated: Bool = false) -> List<Verdict> {
-  sheet = samples.seven_unclear()
-  review.compare(sheet, Legacy.read(Legacy.pack(sheet)), is_repeated).verdicts
-}
+import ./samples { compared, decision, seven_unclear }
 
 fn says(question: Int, answer: Answer, reviewer: decisions.Reviewer = "R1") -> Decision {
   decision(1, 7, :answer(question, answer), reviewer)
 }
 
 test "an undecided question stands, unless it has a reason for review" {
-  verdicts = verdicts_of_seven()
+  verdicts = compared(seven_unclear()).verdicts
   expect outcome(verdicts[1], 2, [says(3, :blank)]) == :stands(:single(1))
   expect outcome(verdicts[2], 3, [says(2, :blank)]) == :open
 }
@@ -19,19 +13,22 @@ test "an undecided question stands, unless it has a reason for review" {
 test "decisions that agree settle a question, whatever the readers made of it" {
   question = each(2, 3)
   given = [says(question, :multiple), says(question, :multiple, "R2")]
-  expect outcome(verdicts_of_seven()[question - 1], question, given[..each(1, 2)])
+  expect outcome(compared(seven_unclear()).verdicts[question - 1], question, given[..each(1, 2)])
     == :decided(:multiple)
-  expect outcome(verdicts_of_seven(is_repeated: true)[question - 1], question, given) == :open
+
+  repeated = compared(seven_unclear(), is_repeated: true).verdicts
+  expect outcome(repeated[question - 1], question, given) == :open
 }
 
 test "one decision that differs is a dispute, wherever it comes" {
   var given = List.filled(3, says(3, :blank))
   given[each(0..3)] = says(3, :single(2))
-  expect outcome(verdicts_of_seven(each(false, true))[2], 3, given) == :disputed
+  verdicts = compared(seven_unclear(), is_repeated: each(false, true)).verdicts
+  expect outcome(verdicts[2], 3, given) == :disputed
 }
 
 test "an answer has to be on the form, and for a question that read sends to review" {
-  verdicts = verdicts_of_seven()
+  verdicts = compared(seven_unclear()).verdicts
   expect check([says(3, :single(2))], verdicts, 3, was_repeated: false) succeeds
   expect check([says(2, :blank)], verdicts, 3, was_repeated: true) succeeds
   expect check([says(2, :blank)], verdicts, 3, was_repeated: false) fails InvalidDecision {
