@@ -51,18 +51,50 @@ fn table_lines(path: Str) -> List<Text> {
   text.lines()[1..].map(line => "{line}")
 }
 
+// What `read` prints.
+fn read_totals(
+  sheets: Int,
+  accepted: Int = 0,
+  to_review: Int = 0,
+  changed: Int = 0,
+  raw_mismatches: Int = 0,
+  damaged: Int = 0,
+  repeated: Int = 0,
+) -> Text {
+  """
+    sheets read: {sheets}
+    answers accepted: {accepted}
+    answers to review: {to_review}, of which changed: {changed}
+    sheets whose raw values differ: {raw_mismatches}
+    runs of damaged bytes: {damaged}
+    sheets with a repeated serial: {repeated}
+
+    """
+}
+
+// What `settle` prints.
+fn settle_totals(
+  final: Int,
+  open: Int = 0,
+  dropped: Int = 0,
+  decided: Int = 0,
+  left: Int = 0,
+  disputed: Int = 0,
+) -> Text {
+  """
+    sheets final: {final}
+    sheets open: {open}
+    records dropped: {dropped}
+    final answers decided by a person: {decided}
+    lines left to review: {left}, of which disputed: {disputed}
+
+    """
+}
+
 test "read writes the three tables, and prints totals" with scenarios {
   with_tool(() => {
     write_scans([samples.reversed(samples.upright([[45, 2, 14], [2, 45, 3], [45, 2, 3]]))])
-    stdout = """
-      sheets read: 1
-      answers accepted: 1
-      answers to review: 2, of which changed: 2
-      sheets whose raw values differ: 0
-      runs of damaged bytes: 0
-      sheets with a repeated serial: 0
-
-      """
+    stdout = read_totals(sheets: 1, accepted: 1, to_review: 2, changed: 2)
     expect run_command("read scans out") == CommandResult { stdout }
     expect table_lines("out/answers.csv")
       == ["1,1001,1,review,A,C,45 2 14,C", "1,1001,2,B,B,B,2 45 3,", "1,1001,3,review,A,C,45 2 3,"]
@@ -70,19 +102,6 @@ test "read writes the three tables, and prints totals" with scenarios {
       == ["1,1001,1,changed,A,C,45 2 14,C", "1,1001,3,changed,A,C,45 2 3,"]
     expect table_lines("out/sheets.csv") == ["1,1001,0,29,reversed,same,0,2,43,2,2"]
   })
-}
-
-fn faultless(sheets: Int, accepted: Int, to_review: Int, changed: Int) -> CommandResult {
-  stdout = """
-    sheets read: {sheets}
-    answers accepted: {accepted}
-    answers to review: {to_review}, of which changed: {changed}
-    sheets whose raw values differ: 0
-    runs of damaged bytes: 0
-    sheets with a repeated serial: 0
-
-    """
-  CommandResult { stdout }
 }
 
 test "a lost middle row sends a whole sheet to review only if it's reversed" with scenarios {
@@ -93,7 +112,8 @@ test "a lost middle row sends a whole sheet to review only if it's reversed" wit
       samples.without_row(samples.answered(9, "ABCAABC"), 3),
     ])
 
-    expect run_command("read scans out") == faultless(3, accepted: 8, to_review: 13, changed: 10)
+    expect run_command("read scans out")
+      == CommandResult { stdout: read_totals(sheets: 3, accepted: 8, to_review: 13, changed: 10) }
     expect table_lines("out/review.csv")[0] == "1,7,1,may_be_shifted,A,A,55 5 5,"
   })
 }
@@ -104,12 +124,14 @@ test "a streak isn't accepted, on an unmarked sheet or in a marked one's unanswe
     var streaked = samples.answered(8, "BC--B-C")
     for edit row in streaked.rows { row.bubbles[0] = 45 }
     write_scans([samples.answered(7, "AAAAAAA"), streaked])
-    expect run_command("read scans out") == faultless(2, accepted: 0, to_review: 14, changed: 0)
+    expect run_command("read scans out")
+      == CommandResult { stdout: read_totals(sheets: 2, to_review: 14) }
     expect table_lines("out/review.csv")[8..10]
       == ["2,8,2,multiple_marks,multiple,multiple,45 5 55,", "2,8,3,may_be_streak,A,A,45 5 5,"]
 
     write_scans([samples.upright(List<List<Darkness>>.filled(5, [3, 3, 3, 40]))])
-    expect run_command("read scans five") == faultless(1, accepted: 0, to_review: 5, changed: 0)
+    expect run_command("read scans five")
+      == CommandResult { stdout: read_totals(sheets: 1, to_review: 5) }
   })
 }
 
@@ -121,7 +143,8 @@ test "a streak has to show, however faintly, in all of five or more rows read" w
     four.rows.remove_range(3, 6)
     five.rows.remove_range(4, 6)
     write_scans([samples.answered(7, "AAAAABA"), faint, four, five])
-    expect run_command("read scans out") == faultless(4, accepted: 11, to_review: 17, changed: 2)
+    expect run_command("read scans out")
+      == CommandResult { stdout: read_totals(sheets: 4, accepted: 11, to_review: 17, changed: 2) }
   })
 }
 
@@ -214,28 +237,21 @@ test "each run of damage is counted, and each sheet whose raw values differ" wit
     }
 
     write_file("scans", file)
-    outcome = run_command("read scans out")
-    expect outcome.exit_code == 1
-    expect outcome.stdout.lines()[3..] == [
-      "sheets whose raw values differ: {count}",
-      "runs of damaged bytes: {runs}",
-      "sheets with a repeated serial: 0",
-    ]
+    stdout = read_totals(
+      sheets: count + runs,
+      accepted: 3 * runs,
+      to_review: 3 * count,
+      raw_mismatches: count,
+      damaged: runs,
+    )
+    expect run_command("read scans out") == CommandResult { exit_code: 1, stdout }
   })
 }
 
 test "one serial never gets two sets of accepted answers" with scenarios {
   with_tool(() => {
     write_scans([samples.seven_abc(), samples.eight_cab(), samples.seven_aba()])
-    stdout = """
-      sheets read: 3
-      answers accepted: 3
-      answers to review: 6, of which changed: 0
-      sheets whose raw values differ: 0
-      runs of damaged bytes: 0
-      sheets with a repeated serial: 2
-
-      """
+    stdout = read_totals(sheets: 3, accepted: 3, to_review: 6, repeated: 2)
     expect run_command("read scans out") == CommandResult { exit_code: 1, stdout }
     expect table_lines("out/review.csv") == [
       "1,7,1,repeated_serial,A,A,54 9 4,",
@@ -259,15 +275,7 @@ test "every record of a serial is counted, even if they're identical" with scena
     torn.rows[0].bubbles = [52, 5, 5]
     torn.rows[1].bubbles = [6, 4, 58]
     write_scans([torn, samples.seven_abc(), samples.seven_abc(), samples.eight_cab()])
-    stdout = """
-      sheets read: 4
-      answers accepted: 3
-      answers to review: 9, of which changed: 1
-      sheets whose raw values differ: 0
-      runs of damaged bytes: 0
-      sheets with a repeated serial: 3
-
-      """
+    stdout = read_totals(sheets: 4, accepted: 3, to_review: 9, changed: 1, repeated: 3)
     expect run_command("read scans out") == CommandResult { exit_code: 1, stdout }
     expect table_lines("out/review.csv")[1] == "1,7,2,missing_row repeated_serial,,C,,"
     expect run_command("read scans counted --expect 4")
@@ -299,15 +307,7 @@ test "a fresh scan of a damaged record isn't a repeat" with scenarios {
   with_tool(() => {
     seven = Legacy.pack(samples.seven_abc())
     write_file("scans", concat([seven[..13], Legacy.pack(samples.eight_cab()), seven]))
-    stdout = """
-      sheets read: 2
-      answers accepted: 6
-      answers to review: 0, of which changed: 0
-      sheets whose raw values differ: 0
-      runs of damaged bytes: 1
-      sheets with a repeated serial: 0
-
-      """
+    stdout = read_totals(sheets: 2, accepted: 6, damaged: 1)
     expect run_command("read scans out") == CommandResult { exit_code: 1, stdout }
   })
 }
@@ -317,15 +317,7 @@ test "too few sheets or too many exit with 1, and the saved files are the same" 
     fed = [samples.seven_abc(), samples.eight_cab(), samples.nine_bbc(), samples.abc()]
     count = each(1..=4)
     write_scans(fed[..count])
-    stdout = """
-      sheets read: {count}
-      answers accepted: {3 * count}
-      answers to review: 0, of which changed: 0
-      sheets whose raw values differ: 0
-      runs of damaged bytes: 0
-      sheets with a repeated serial: 0
-
-      """
+    stdout = read_totals(sheets: count, accepted: 3 * count)
     expect run_command("read scans plain") == CommandResult { stdout }
     expect run_command("read scans out --expect 3") == CommandResult {
       exit_code: if count == 3 { 0 } else { 1 },
@@ -416,24 +408,6 @@ fn write_decisions(name: Str, lines: [Text]) {
   write_file(name, "record,sheet,question,decision,reviewer\n{lines.join("\n")}\n")
 }
 
-fn settled(
-  final: Int,
-  open: Int = 0,
-  dropped: Int = 0,
-  decided: Int = 0,
-  left: Int = 0,
-  disputed: Int = 0,
-) -> Text {
-  """
-    sheets final: {final}
-    sheets open: {open}
-    records dropped: {dropped}
-    final answers decided by a person: {decided}
-    lines left to review: {left}, of which disputed: {disputed}
-
-    """
-}
-
 test "settle takes a spreadsheet's copy of the queue" with scenarios {
   with_tool(() => {
     write_scans([samples.seven_unclear(), samples.eight_cab()])
@@ -441,7 +415,7 @@ test "settle takes a spreadsheet's copy of the queue" with scenarios {
     line = `1,7,3,unclear_mark changed,blank,C,7 4 34,, c ,"Room 4, desk 2"`
     write_file("room4.csv", "\u{feff}{header}\r\n{line}\r\n")
     expect run_command("settle scans out room4.csv --expect 2")
-      == CommandResult { stdout: "{settled(final: 2, decided: 1)}sheets expected: 2\n" }
+      == CommandResult { stdout: "{settle_totals(final: 2, decided: 1)}sheets expected: 2\n" }
     expect table_lines("out/final.csv") == [
       "1,7,1,A,A,",
       "1,7,2,B,B,",
@@ -486,7 +460,7 @@ test "a dissent with one comma too many is refused, but empty extra cells aren't
     header = "record,sheet,question,decision,reviewer,note"
     write_file("two.csv", "{header}\n1,7,3\n1,7,3,,R2,decision\n,,,,,,, ,\n1,7,3,C,R1,, ,\n")
     expect run_command("settle scans out two.csv")
-      == CommandResult { stdout: settled(final: 1, decided: 1) }
+      == CommandResult { stdout: settle_totals(final: 1, decided: 1) }
   })
 }
 
@@ -501,7 +475,7 @@ test "a disputed or undecided question keeps its whole sheet open" with scenario
     write_decisions("one.csv", ["1,7,3,C,R2", "2,8,1,A,R2", "3,9,1,A,R2", "3,9,2,,", "1,7,3,C,R2"])
     header = "reviewer,decision,note,question,sheet,record"
     write_file("two.csv", "{header}\nR1,blank,rubbed out,1,8,2\nR1,c,,3,7,1\n")
-    stdout = settled(final: 1, open: 2, decided: 1, left: 3, disputed: 1)
+    stdout = settle_totals(final: 1, open: 2, decided: 1, left: 3, disputed: 1)
     expect run_command("settle scans out one.csv two.csv") == CommandResult { exit_code: 1, stdout }
     expect table_lines("out/final.csv") == ["1,7,1,A,A,", "1,7,2,B,B,", "1,7,3,C,C,R1;R2"]
     expect table_lines("out/review.csv") == [
@@ -517,7 +491,7 @@ test "a bad scan is mended by appending a fresh one and dropping the first" with
     torn = samples.scanned(7, 382, [(193, [52, 5, 5]), (286, [6, 4, 58])])
     write_scans([torn, samples.eight_cab(), samples.seven_unclear()])
     write_decisions("one.csv", ["1,7,2,A,R1", "1,7,1,DROP,R2", "3,7,3,multiple,R2"])
-    stdout = "{settled(final: 2, dropped: 1, decided: 1)}sheets expected: 2\n"
+    stdout = "{settle_totals(final: 2, dropped: 1, decided: 1)}sheets expected: 2\n"
     expect run_command("settle scans out one.csv --expect 2") == CommandResult { stdout }
     expect table_lines("out/dropped.csv") == ["1,7,R2"]
   })
@@ -541,8 +515,10 @@ test "two undropped records of a serial stay open, decided or not" with scenario
   with_tool(() => {
     write_scans([samples.seven_abc(), samples.seven_abc(), samples.seven_aba()])
     write_decisions("one.csv", ["1,7,,drop,R1", "2,7,1,A,R1", "2,7,2,B,R1", "2,7,3,C,R1"])
-    expect run_command("settle scans out one.csv")
-      == CommandResult { exit_code: 1, stdout: settled(final: 0, open: 2, dropped: 1, left: 6) }
+    expect run_command("settle scans out one.csv") == CommandResult {
+      exit_code: 1,
+      stdout: settle_totals(final: 0, open: 2, dropped: 1, left: 6),
+    }
   })
 }
 
@@ -558,7 +534,7 @@ test "dropped damage isn't one of the sheets expected" with scenarios {
     count = each(1..=3)
     expect run_command("settle scans out one.csv --expect {count}") == CommandResult {
       exit_code: if count == 2 { 0 } else { 1 },
-      stdout: "{settled(final: 2, dropped: 1)}sheets expected: {count}\n",
+      stdout: "{settle_totals(final: 2, dropped: 1)}sheets expected: {count}\n",
     }
   })
 }
@@ -568,7 +544,7 @@ test "settle exits with 1 if no sheet is final, though no line is left" with sce
     write_file("scans", "not a record")
     write_decisions("one.csv", ["1,,,drop,R1"])
     expect run_command("settle scans out one.csv")
-      == CommandResult { exit_code: 1, stdout: settled(final: 0, dropped: 1) }
+      == CommandResult { exit_code: 1, stdout: settle_totals(final: 0, dropped: 1) }
     expect table_lines("out/dropped.csv") == ["1,,R1"]
   })
 }
@@ -634,7 +610,8 @@ test "a sheet whose raw values differ is final only once a person has answered i
     write_decisions("one.csv", ["1,7,1,A,R1", "1,7,2,B,R1"])
     write_decisions("two.csv", ["1,7,3,A,R2"])
     Legacy.read.answer_next(none)
-    expect run_command("settle scans half one.csv").stdout == settled(final: 0, open: 1, left: 1)
+    expect run_command("settle scans half one.csv").stdout
+      == settle_totals(final: 0, open: 1, left: 1)
 
     Legacy.read.answer_next(none)
     expect run_command("settle scans out one.csv two.csv").exit_code == 0
@@ -647,13 +624,13 @@ test "a correction makes both sheets final, and decisions keep the scanned seria
     write_scans([samples.seven_cba(), samples.seven_unclear()])
     write_decisions("one.csv", ["2,7,1,serial 9,R2"])
     expect run_command("settle scans out one.csv")
-      == CommandResult { exit_code: 1, stdout: settled(final: 1, open: 1, left: 1) }
+      == CommandResult { exit_code: 1, stdout: settle_totals(final: 1, open: 1, left: 1) }
     expect table_lines("out/review.csv") == ["2,7,3,unclear_mark changed,blank,C,7 4 34,"]
     expect table_lines("out/serials.csv") == ["2,7,9,R2"]
 
     write_decisions("two.csv", ["2,7,3,C,R1", "2,7,, SERIAL 009 ,R1"])
     expect run_command("settle scans out2 one.csv two.csv --expect 2")
-      == CommandResult { stdout: "{settled(final: 2, decided: 1)}sheets expected: 2\n" }
+      == CommandResult { stdout: "{settle_totals(final: 2, decided: 1)}sheets expected: 2\n" }
     expect table_lines("out2/final.csv")
       == ["1,7,1,C,C,", "1,7,2,B,B,", "1,7,3,A,A,", "2,9,1,A,A,", "2,9,2,B,B,", "2,9,3,C,C,R1"]
     expect table_lines("out2/serials.csv") == ["2,7,9,R1;R2"]
@@ -670,8 +647,11 @@ test "a drop sets a correction aside, and the records that are left still share 
       samples.seven_abc(),
     ])
     write_decisions("one.csv", ["1,7,,serial 4294967295,R-1", "2,7,,serial 0,R-1", "2,7,,drop,R2"])
-    expect run_command("settle scans out one.csv")
-      == CommandResult { exit_code: 1, stdout: settled(final: 1, open: 2, dropped: 1, left: 6) }
+    expect run_command("settle scans out one.csv") == CommandResult {
+      exit_code: 1,
+      stdout: settle_totals(final: 1, open: 2, dropped: 1, left: 6),
+    }
+
     expect table_lines("out/final.csv")[0] == "1,4294967295,1,C,C,"
     expect table_lines("out/dropped.csv") == ["2,7,R2"]
     expect table_lines("out/serials.csv") == ["1,7,4294967295,R-1"]
@@ -696,8 +676,11 @@ test "two records that are corrected to one new serial both stay open" with scen
       "6,8,,serial 10,R2",
       "6,8,1,C,R2",
     ])
-    expect run_command("settle scans out one.csv")
-      == CommandResult { exit_code: 1, stdout: settled(final: 3, open: 2, dropped: 1, left: 6) }
+    expect run_command("settle scans out one.csv") == CommandResult {
+      exit_code: 1,
+      stdout: settle_totals(final: 3, open: 2, dropped: 1, left: 6),
+    }
+
     expect table_lines("out/review.csv")[2..4]
       == ["5,8,3,repeated_serial,A,A,55 5 5,", "6,8,1,repeated_serial,C,C,5 5 55,"]
   })
@@ -746,7 +729,8 @@ test "settle refuses what read does, and needs a file of decisions" with scenari
     }
 
     expect not io.exists("out")
-    expect run_command("settle scans out one.csv") == CommandResult { stdout: settled(final: 1) }
+    expect run_command("settle scans out one.csv")
+      == CommandResult { stdout: settle_totals(final: 1) }
     expect run_command("settle scans out one.csv") == refusal("\"out\": it already exists")
   })
 }
