@@ -1,5 +1,5 @@
-// A plain model of `settle`, written from the tickets' words. It merges decisions into the tables
-// that `read` saved, as a person would, and shares no code with the program.
+// A plain model of `settle`, which follows the rules in README.md and NOTES.md. It merges decisions
+// into the tables that `read` saved, as a person would, and shares no code with the program.
 
 pub data Line { record: Text, sheet: Text, question: Text, decision: Text, reviewer: Text }
 
