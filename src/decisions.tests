@@ -76,6 +76,14 @@ test "a later line is a header only if each of the five names is a whole cell" {
   expect parse("one.csv", "{wide}\n{heading.replace(name, each("", "my {name}"))}\n") == []
 }
 
+test "a byte order mark may be beside a second header's name, but not in it or in the first" {
+  wide = "a,b,c,d,e,f,{heading}"
+  beside = heading.replace("sheet", each("\u{feff}sheet", " \u{feff} sheet\u{feff}"))
+  expect_refusal("{wide}\n{beside}\n", 2, :second_header)
+  expect_refusal("{beside}\n", 1, :bad_header)
+  expect parse("one.csv", "{wide}\n{heading.replace("sheet", "sh\u{feff}eet")}\n") == []
+}
+
 test "a mistake is refused with its own line" {
   mistakes: List<(Text, Problem)> = [
     ("1,7,3,I,R1", :bad_decision),

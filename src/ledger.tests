@@ -81,3 +81,20 @@ test "a serial has to be kept by a record that was scanned with it" {
     serial: 7,
   }
 }
+
+test "of several mistakes, the kind decides which is reported, and not the place" {
+  pairs: List<u32?> = [7, 7, 8, 8, 9, 9]
+  given = [
+    decision(1, 7, :serial(9)),
+    decision(3, 8, :drop),
+    decision(4, 8, :drop),
+    decision(5, 9, :serial(10)),
+    decision(5, 9, :serial(11)),
+    decision(7, 9, :drop),
+  ]
+
+  expect Ledger.new(pairs, given) fails InvalidDecision { problem: :no_such_record, .. }
+  expect Ledger.new(pairs, given[..5]) fails CorrectionsDiffer { record: 5 }
+  expect Ledger.new(pairs, given[..3]) fails NoRecordLeft { serial: 8 }
+  expect Ledger.new(pairs, given[..1]) fails SerialTaken { record: 1, serial: 9 }
+}

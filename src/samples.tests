@@ -98,6 +98,26 @@ pub fn seven_unclear() -> Scan {
   scanned(7, 382, [(204, [54, 8, 7]), (242, [9, 52, 8]), (284, [7, 4, 34])])
 }
 
+// Its third mark is unclear too.
+pub fn eight_unclear() -> Scan {
+  scanned(8, 377, [(205, [55, 5, 6]), (245, [9, 57, 8]), (273, [6, 4, 30])])
+}
+
+// It has seven questions, was fed reversed, and has a faint streak down choice A.
+pub fn seven_streaked() -> Scan {
+  sheet = scanned(7, 545, [
+    (94, [53, 4, 15]),
+    (137, [6, 8, 53]),
+    (185, [8, 54, 15]),
+    (213, [7, 53, 16]),
+    (268, [7, 52, 18]),
+    (308, [58, 5, 26]),
+    (334, [7, 4, 54]),
+  ])
+
+  Scan { ..sheet, questions: 7 }
+}
+
 // Generated values that make any scan at all. A Scan's own `where` is too hard to meet by chance.
 pub data AnyScan {
   serial: u32,

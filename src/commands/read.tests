@@ -6,7 +6,7 @@ import ../legacy { Legacy }
 import ../model
 import ../samples
 import ../scan { Darkness, Scan }
-import ./tool { read_totals, refusal, table_lines, with_tool, write_scans }
+import ./tool { read_totals, refusal, table_cells, table_lines, with_tool, write_scans }
 
 test "read writes the three tables, and prints totals" with scenarios {
   with_tool(() => {
@@ -62,6 +62,38 @@ test "a streak has to show, however faintly, in all of five or more rows read" w
     write_scans([samples.answered(7, "AAAAABA"), faint, four, five])
     expect run_command("read scans out")
       == CommandResult { stdout: read_totals(sheets: 4, accepted: 11, to_review: 17, changed: 2) }
+  })
+}
+
+// The cells `question` and `reasons` of each line in the folder's queue.
+fn queued_reasons(folder: Str) -> List<Text> {
+  table_cells("{folder}/review.csv").map(cells => cells[2..4].join(" "))
+}
+
+test "a streak on a reversed sheet puts just its own choice in doubt" with scenarios {
+  with_tool(() => {
+    write_scans([samples.seven_streaked()])
+    expect run_command("read scans out")
+      == CommandResult { stdout: read_totals(sheets: 1, accepted: 4, to_review: 3) }
+    expect queued_reasons("out") == ["1 may_be_streak", "2 unclear_mark", "6 may_be_streak"]
+  })
+}
+
+test "a sheet that doesn't fit its form goes to review whole, and counts as read" with scenarios {
+  with_tool(() => {
+    write_scans([
+      Scan { ..samples.seven_abc(), length: 305 },
+      samples.scanned(11, 382, []),
+      samples.scanned(9, 375, [(193, [54, 4, 7]), (263, [7, 52, 7]), (272, [4, 5, 53])]),
+      samples.scanned(10, 373, [(200, [5, 4, 57]), (245, [58, 5, 6]), (279, [4, 52, 5])]),
+    ])
+
+    stdout = "{read_totals(sheets: 4, accepted: 3, to_review: 9)}sheets expected: 4\n"
+    expect run_command("read scans out --expect 4") == CommandResult { stdout }
+    expect queued_reasons("out")
+      == ["wrong_length", "no_timing_marks", "stray_timing_mark"].flat_map(
+        reason => List.filled_by(3, at => "{at + 1} {reason}")
+      )
   })
 }
 
@@ -301,7 +333,7 @@ test "results that exist are left alone" with scenarios {
     write_scans([samples.abc()])
     write_file("out/review.csv", "half done")
     expect run_command("read scans out") == refusal("\"out\": it already exists")
-    expect read_file("out/review.csv") == "half done"
+    expect read_file("out/review.csv") == "half done" and io.list_names("out") == ["review.csv"]
     expect run_command("read absent new") == refusal("\"absent\": no such file or folder")
   })
 }

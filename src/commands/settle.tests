@@ -85,6 +85,15 @@ test "a disputed or undecided question keeps its whole sheet open" with scenario
   })
 }
 
+test "a person settles what may be a streak, either way" with scenarios {
+  with_tool(() => {
+    write_scans([samples.seven_streaked()])
+    write_decisions("one.csv", ["1,7,1,A,R1", "1,7,2,C,R1", "1,7,6,blank,R1"])
+    expect run_command("settle scans out one.csv")
+      == CommandResult { stdout: settle_totals(final: 1, decided: 3) }
+  })
+}
+
 test "a bad scan is mended by appending a fresh one and dropping the first" with scenarios {
   with_tool(() => {
     torn = samples.scanned(7, 382, [(193, [52, 5, 5]), (286, [6, 4, 58])])
@@ -107,6 +116,15 @@ test "a question that was in review only for its serial can still be decided aft
     write_decisions("two.csv", ["2,7,3,A,R2"])
     expect run_command("settle scans again one.csv two.csv").exit_code == 1
     expect table_lines("again/review.csv") == ["2,7,3,disputed,A,A,54 9 4,"]
+  })
+}
+
+test "the record that's left after a drop stays open while it's disputed" with scenarios {
+  with_tool(() => {
+    write_scans([samples.seven_abc(), samples.seven_aba()])
+    write_decisions("one.csv", ["1,7,,drop,R1", "2,7,2,B,R1", "2,7,3,C,R1", "2,7,3,A,R2"])
+    stdout = settle_totals(final: 0, open: 1, dropped: 1, left: 1, disputed: 1)
+    expect run_command("settle scans out one.csv") == CommandResult { exit_code: 1, stdout }
   })
 }
 
@@ -135,6 +153,22 @@ test "dropped damage isn't one of the sheets expected" with scenarios {
       exit_code: if count == 2 { 0 } else { 1 },
       stdout: "{settle_totals(final: 2, dropped: 1)}sheets expected: {count}\n",
     }
+  })
+}
+
+test "each run of damage has its own number, and is dropped or left by itself" with scenarios {
+  with_tool(() => {
+    write_file("scans", concat([
+      "??",
+      Legacy.pack(samples.seven_abc()),
+      Legacy.pack(samples.nine_bbc())[..13],
+      "OMR1",
+      Legacy.pack(samples.eight_unclear()),
+    ]))
+    write_decisions("one.csv", ["1,,,drop,R1", "4,8,3,C,R2"])
+    stdout = settle_totals(final: 2, dropped: 1, decided: 1, left: 1)
+    expect run_command("settle scans out one.csv") == CommandResult { exit_code: 1, stdout }
+    expect table_lines("out/review.csv") == ["3,,,damaged_record,,,,"]
   })
 }
 
@@ -171,8 +205,7 @@ test "an answer that read accepted can't be decided" with scenarios {
 
 test "a decision with another record's serial is refused" with scenarios {
   with_tool(() => {
-    eight = samples.scanned(8, 377, [(205, [55, 5, 6]), (245, [9, 57, 8]), (273, [6, 4, 30])])
-    write_scans([samples.seven_unclear(), eight])
+    write_scans([samples.seven_unclear(), samples.eight_unclear()])
     write_decisions("one.csv", ["1,7,3,C,R1", "2,8,3,,", "2,7,3,C,R1"])
     expect run_command("settle scans out one.csv")
       == refusal(`"one.csv": line 4: the sheet must be the record's serial, or empty for damage`)
@@ -187,6 +220,11 @@ test "a letter that's off the form is refused, even for a dropped record" with s
     write_decisions("two.csv", ["2,7,1,D,R1"])
     expect run_command("settle scans out one.csv two.csv") == refusal(
       `"two.csv": line 2: a decision is a letter on the record's form, blank, multiple, drop or serial N`
+    )
+
+    write_decisions("both.csv", ["2,7,,drop,R1", "2,7,1,D,R1"])
+    expect run_command("settle scans out both.csv") == refusal(
+      `"both.csv": line 3: a decision is a letter on the record's form, blank, multiple, drop or serial N`
     )
     expect not io.exists("out")
   })
@@ -292,6 +330,15 @@ test "a correction to another record's scanned serial is refused" with scenarios
     expect run_command("settle scans out one.csv")
       == refusal("record 2 can't be given serial 9, which another record was scanned with")
     expect not io.exists("out")
+  })
+}
+
+test "a serial with no record left is reported before one that's taken" with scenarios {
+  with_tool(() => {
+    write_scans([samples.seven_abc(), samples.seven_aba(), samples.nine_bbc()])
+    write_decisions("one.csv", ["1,7,,drop,R1", "2,7,,serial 9,R2"])
+    expect run_command("settle scans out one.csv")
+      == refusal("every record of sheet 7 is dropped or given another serial")
   })
 }
 
