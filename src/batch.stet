@@ -73,7 +73,7 @@ fn read_batch<E>(scans: [u8], add_answers: fn([u8]) fails E) -> Report {
   // **No answer is accepted for a serial that's on more than one record.**
   claim if succeeds { accepts_no_repeat(result, scans) }
 
-  repeated = records.repeated_among(records.serials(scans))
+  repeated = records.repeated_among(records.numbered_serials(scans))
   var results = Report.new(), offset = 0
   add_answers(results.take_answers())
   while offset < scans.size {

@@ -133,7 +133,7 @@ pub fn Ledger.new(take serials: List<u32?>, take given: List<Decision>) -> Ledge
     }
   }
 
-  repeated = records.repeated_among(known(serials))
+  repeated = records.repeated_among(serials)
   by_record = group(given, serials, repeated)
   if by_record.find_where(own => has_two_corrections(own)) is some(at) {
     fail CorrectionsDiffer { record: at + 1 }
@@ -168,7 +168,7 @@ pub fn Ledger.new(take serials: List<u32?>, take given: List<Decision>) -> Ledge
     gains_no_record(serial, serials, left)
   }
 
-  Ledger { serials, by_record, repeated, still_repeated: records.repeated_among(known(left)) }
+  Ledger { serials, by_record, repeated, still_repeated: records.repeated_among(left) }
 }
 
 proof fn gains_no_record(serial: u32, serials: [u32?], left: [u32?]) {

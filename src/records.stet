@@ -117,63 +117,85 @@ pub fn first_piece(bytes: [u8]) -> Piece {
   claim records_in(bytes) == if result.scan is none { rest } else { [bytes[..result.size]] + rest }
   claim numbered_in(bytes) == [result.scan?.serial] + numbered_in(bytes[result.size..])
 
-  if unpack(bytes) is some(record) { return record }
-
-  // A damaged header can't be trusted to say where its record ends.
-  var size = 1
-  while size < bytes.size and unpack(bytes[size..]) is none { size += 1 }
-  Piece { size, scan: none }
+  unpack(bytes) else Piece { size: damage_size(bytes), scan: none }
 }
 
-// It unpacks no rows, so it takes far less time than reading the file does.
-pub fn serials(bytes: [u8]) -> List<u32> {
+// Returns each record's serial, and a none for each run of damage, since that takes a record number
+// too. It unpacks no rows, so it takes far less time than reading the file does.
+pub fn numbered_serials(bytes: [u8]) -> List<u32?> {
   claim never panics
   claim terminates
-  claim result == serials_in(bytes)
+  claim result == numbered_in(bytes)
+  claim result.filter_map(serial => serial) == serials_in(bytes)
+  claim every serial: u32 {
+    result.count_of(serial) == serials_in(bytes).count_of(serial)
+  }
 
-  var found = List<u32>(), offset = 0
+  proof numbering_keeps_the_serials(bytes)
+
+  var found = List<u32?>(), offset = 0
   while offset < bytes.size {
     invariant found.size <= offset <= bytes.size
-    invariant found + serials_in(bytes[offset..]) == serials_in(bytes)
+    invariant found + numbered_in(bytes[offset..]) == numbered_in(bytes)
 
     if checked_header(bytes[offset..]) is some(header) {
       found.push(header.serial)
       offset += header.size
     } else {
-      offset += 1
+      found.push(none)
+      offset += damage_size(bytes[offset..])
     }
   }
 
   found
 }
 
-// Like `serials`, but with a none for each run of damage, since that takes a record number too.
-pub fn numbered_serials(bytes: [u8]) -> List<u32?> {
-  claim result == numbered_in(bytes)
-
-  var found = List<u32?>(), offset = 0
-  while offset < bytes.size {
-    piece = first_piece(bytes[offset..])
-    found.push(piece.scan?.serial)
-    offset += piece.size
+proof fn numbering_keeps_the_serials(bytes: [u8]) {
+  decreases bytes.size
+  claim numbered_in(bytes).filter_map(serial => serial) == serials_in(bytes)
+  claim every serial: u32 {
+    numbered_in(bytes).count_of(serial) == serials_in(bytes).count_of(serial)
   }
 
-  found
+  if starts_with_record(bytes) {
+    spec rest = bytes[record_size(bytes)..]
+    numbering_keeps_the_serials(rest)
+    prove serials_in(bytes) == [big_endian(bytes[4..8])] + serials_in(rest)
+  } else if bytes.size > 0 {
+    numbering_keeps_the_serials(bytes[1..])
+  }
 }
 
 // Returns the serials that are there more than once.
-pub fn repeated_among(serials: [u32]) -> Set<u32> {
+pub fn repeated_among(serials: [u32?]) -> Set<u32> {
   claim every serial: u32 { result.has(serial) == (serials.count_of(serial) > 1) }
 
   var seen = Set<u32>(), repeated = Set<u32>()
-  for at, serial in serials {
+  for at, found in serials {
     invariant every other: u32 { seen.has(other) == (serials[..at].count_of(other) > 0) }
     invariant every other: u32 { repeated.has(other) == (serials[..at].count_of(other) > 1) }
 
-    if not seen.add(serial) { repeated.add(serial) }
+    if found is some(serial) and not seen.add(serial) { repeated.add(serial) }
   }
 
   repeated
+}
+
+// A damaged header can't be trusted to say where its record ends, so this looks for the next one.
+fn damage_size(bytes: [u8]) -> Size {
+  proved require not bytes.is_empty() and not starts_with_record(bytes)
+
+  claim never panics
+  claim terminates
+  claim 0 < result <= bytes.size
+  claim every at in 0..result { not starts_with_record(bytes[at..]) }
+  claim result == bytes.size or starts_with_record(bytes[result..])
+  claim records_in(bytes) == records_in(bytes[result..])
+  claim numbered_in(bytes) == [none] + numbered_in(bytes[result..])
+
+  var size = 1
+  while size < bytes.size and checked_header(bytes[size..]) is none { size += 1 }
+  size
 }
 
 // Returns the record at the start of the bytes, or none if there isn't an undamaged one.

@@ -91,7 +91,7 @@ test "the serials are those of the whole records, in order" (batch: List<(AnySca
     if is_damaged { file[file.size - 1] ^= 1 } else { expected.push(sample.serial) }
   }
 
-  expect serials(file) == expected
+  expect numbered_serials(file).filter_map(serial => serial) == expected
 }
 
 test "each run of damage takes one record number" {
