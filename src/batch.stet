@@ -130,11 +130,11 @@ fn add_piece(edit results: Report, scans: [u8], offset: Size, repeated: Set<u32>
 
 // Whether the results have each record before `rest`, and only their undropped serials are final.
 spec fn is_settled_up_to(results: Settlement, book: Ledger, rest: [u8]) -> Bool {
-  results.record_count <= book.serials.size
-    and book.serials[results.record_count..] == records.numbered_in(rest)
+  results.record_count <= book.scanned.size
+    and book.scanned[results.record_count..] == records.numbered_in(rest)
     and every serial: u32 {
       if settlement.has_serial(results.finals.lines, serial) {
-        ledger.undropped(book.serials, book.by_record)[..results.record_count].has(serial)
+        book.current[..results.record_count].has(serial)
       }
     }
 }
@@ -165,7 +165,7 @@ pub fn save_settlement(scans: [u8], take given: List<Decision>, folder: Path) ->
 }
 
 fn settle_batch<E>(scans: [u8], book: Ledger, add_finals: fn([u8]) fails E) -> Settlement {
-  proved require book.serials == records.numbered_in(scans)
+  proved require book.scanned == records.numbered_in(scans)
 
   // **No record or damage is left out.**
   claim if succeeds { result.record_count == records.numbered_in(scans).size }
@@ -188,7 +188,7 @@ fn settle_piece(edit results: Settlement, rest: [u8], book: Ledger) -> Size {
   proved require is_settled_up_to(results, book, rest)
 
   spec at = old results.record_count
-  spec left = ledger.undropped(book.serials, book.by_record)
+  spec left = book.current
 
   // A sheet that isn't dropped is settled by both readers' readings of it, and its own decisions.
   // **A correction never changes how marks are read,** but only whether the serial is repeated.
@@ -215,7 +215,7 @@ fn settle_piece(edit results: Settlement, rest: [u8], book: Ledger) -> Size {
 
   // **Nothing is dropped unless a reviewer said so.**
   claim before Settlement.add_dropped(_, serial, own) {
-    serial == book.serials[at] and own == book.by_record[at] and ledger.is_dropped(own)
+    serial == book.scanned[at] and own == book.by_record[at] and ledger.is_dropped(own)
   }
 
   claim if succeeds {

@@ -1,5 +1,5 @@
-// Files each decision under its record, and works out which serials are left after the drops and
-// the corrections.
+// Files each decision under its record, and works out which serial each record has after the drops
+// and the corrections. It goes by the serials alone, so it's done before any sheet is read.
 import ./decisions { Decision, InvalidDecision, Problem }
 import ./records
 
@@ -25,23 +25,24 @@ pub SerialTaken is Shown {
   }
 }
 
-// Each list has an item for each record number, from 1 on. Damage has no serial.
+// Each list has an item for each record number, from 1 on.
 pub type Ledger {
-  pub readonly serials: List<u32?>,
+  pub readonly scanned: List<u32?>,  // none for damage
+  pub readonly current: List<u32?>,  // as corrected, and none for damage or a dropped record
   pub readonly by_record: List<List<Decision>>,
-  pub readonly repeated: Set<u32>,
-  pub readonly still_repeated: Set<u32>,  // among the records that aren't dropped, as corrected
+  pub readonly repeated: Set<u32>,        // among the scanned serials
+  pub readonly still_repeated: Set<u32>,  // among the current ones
 }
-  claim @by_record.size == @serials.size
-  claim every serial: u32 { @repeated.has(serial) == (@serials.count_of(serial) > 1) }
+  claim @by_record.size == @scanned.size and @current == current_serials(@scanned, @by_record)
+  claim every serial: u32 { @repeated.has(serial) == (@scanned.count_of(serial) > 1) }
   claim every serial: u32 {
-    @still_repeated.has(serial) == (undropped(@serials, @by_record).count_of(serial) > 1)
+    @still_repeated.has(serial) == (@current.count_of(serial) > 1)
   }
 
   // **No correction makes a repeat of a record whose scanned serial was its alone.**
-  claim every at, left in undropped(@serials, @by_record) {
-    if left is some(serial) and @still_repeated.has(serial) {
-      @serials[at] is some(scanned) and @repeated.has(scanned)
+  claim every at, found in @current {
+    if found is some(serial) and @still_repeated.has(serial) {
+      @scanned[at] is some(own) and @repeated.has(own)
     }
   }
 
@@ -67,9 +68,9 @@ spec fn serial_after(scanned: u32?, given: [Decision]) -> u32? {
 }
 
 // The serials as corrected, with a none for each record that's dropped.
-pub spec fn undropped(serials: [u32?], by_record: [List<Decision>]) -> [u32?] {
-  range_list(0, serials.size).map(at => {
-    if at < by_record.size { serial_after(serials[at], by_record[at]) } else { serials[at] }
+spec fn current_serials(scanned: [u32?], by_record: [List<Decision>]) -> [u32?] {
+  range_list(0, scanned.size).map(at => {
+    if at < by_record.size { serial_after(scanned[at], by_record[at]) } else { scanned[at] }
   })
 }
 
@@ -89,16 +90,16 @@ spec fn fits_record(decision: Decision, serials: [u32?]) -> Bool {
   }
 }
 
-pub fn Ledger.new(take serials: List<u32?>, take given: List<Decision>) -> Ledger {
+pub fn Ledger.new(take scanned: List<u32?>, take given: List<Decision>) -> Ledger {
   // **Each record gets all of its own decisions, and no other record's.**
   claim if succeeds {
-    result.serials == old serials and every at, own in result.by_record {
+    result.scanned == old scanned and every at, own in result.by_record {
       own == (old given).filter(decision => decision.record == at + 1)
     }
   }
 
   claim (fails InvalidDecision)
-    == any decision in old given { not fits_record(decision, old serials) }
+    == any decision in old given { not fits_record(decision, old scanned) }
 
   claim if succeeds {
     every own in result.by_record { corrections_agree(own) }
@@ -107,10 +108,8 @@ pub fn Ledger.new(take serials: List<u32?>, take given: List<Decision>) -> Ledge
   // **No candidate's sheet is lost to drops or corrections.**
   claim if succeeds {
     every serial: u32 {
-      if result.serials.has(serial) {
-        any at, scanned in result.serials {
-          scanned == serial and undropped(result.serials, result.by_record)[at] == serial
-        }
+      if result.scanned.has(serial) {
+        any at, own in result.scanned { own == serial and result.current[at] == serial }
       }
     }
   }
@@ -119,79 +118,46 @@ pub fn Ledger.new(take serials: List<u32?>, take given: List<Decision>) -> Ledge
   // that does is let through.
   claim if succeeds {
     every at, own in result.by_record {
-      not takes_a_serial(result.serials[at], own, result.serials)
+      not takes_a_serial(result.scanned[at], own, result.scanned)
     }
   }
 
   claim if fails SerialTaken(_) {
-    any at, scanned in old serials {
-      takes_a_serial(
-        scanned,
-        (old given).filter(decision => decision.record == at + 1),
-        old serials,
-      )
+    any at, own in old scanned {
+      takes_a_serial(own, (old given).filter(decision => decision.record == at + 1), old scanned)
     }
   }
 
-  repeated = records.repeated_among(serials)
-  by_record = group(given, serials, repeated)
-  if by_record.find_where(own => has_two_corrections(own)) is some(at) {
-    fail CorrectionsDiffer { record: at + 1 }
-  }
+  repeated = records.repeated_among(scanned)
 
-  left = List.filled_by(serials.size, at => serial_left(serials[at], by_record[at]))
-  prove left == undropped(serials, by_record)
+  // Decisions can be wrong in several ways at once, and only the first refusal is reported. So the
+  // order of these four decides the message: a line that doesn't fit its record, a record with two
+  // corrections, a serial with no record left, and last a serial that's taken.
+  by_record = group_by_record(given, scanned, repeated)
+  refuse_differing_corrections(by_record)
+  current = apply_drops_and_corrections(scanned, by_record)
+  refuse_lost_serials(scanned, current)
+  refuse_taken_serials(scanned, current)
 
-  // A record that's corrected to a serial can't stand in for those that were scanned with it.
-  unchanged = List.filled_by(left.size, at => if left[at] == serials[at] { left[at] } else { none })
-  kept = Set.of(known(unchanged))
-  if known(serials).first_where(serial => not kept.has(serial)) is some(serial) {
-    fail NoRecordLeft { serial }
-  }
-
-  // By now, `kept` has every scanned serial.
-  for at, found in left {
-    if found is some(serial) and found != serials[at] and kept.has(serial) {
-      fail SerialTaken { record: at + 1, serial }
-    }
-  }
-
-  prove every at, found in left {
-    if found is not none and found != serials[at] {
-      serials[at] is some(scanned) and repeated.has(scanned)
-    }
+  prove every at, found in current {
+    if found is not none and found != scanned[at] { scanned[at] is some(own) and repeated.has(own) }
   }
 
   prove every serial: u32 {
-    if serials.has(serial) { left.count_of(serial) <= serials.count_of(serial) }
+    if scanned.has(serial) { current.count_of(serial) <= scanned.count_of(serial) }
   } by {
-    gains_no_record(serial, serials, left)
+    gains_no_record(serial, scanned, current)
   }
 
-  Ledger { serials, by_record, repeated, still_repeated: records.repeated_among(left) }
+  Ledger { scanned, current, by_record, repeated, still_repeated: records.repeated_among(current) }
 }
 
-proof fn gains_no_record(serial: u32, serials: [u32?], left: [u32?]) {
-  require left.size == serials.size
-  require every at, found in left {
-    if found == serial { serials[at] == serial }
-  }
-
-  claim left.count_of(serial) <= serials.count_of(serial)
-
-  if left.size > 0 {
-    gains_no_record(serial, serials[..left.size - 1], left[..left.size - 1])
-  }
-}
-
-fn known(serials: [u32?]) -> List<u32> {
-  claim every serial: u32 { result.count_of(serial) == serials.count_of(serial) }
-  claim every serial: u32 { result.has(serial) == serials.has(serial) }
-
-  serials.filter_map(serial => serial)
-}
-
-fn group(take given: List<Decision>, serials: [u32?], repeated: Set<u32>) -> List<List<Decision>> {
+// Refuses any decision that doesn't fit the record that it names.
+fn group_by_record(
+  take given: List<Decision>,
+  serials: [u32?],
+  repeated: Set<u32>,
+) -> List<List<Decision>> {
   proved require every serial: u32 { repeated.has(serial) == (serials.count_of(serial) > 1) }
 
   claim succeeds == every decision in old given { fits_record(decision, serials) }
@@ -219,6 +185,93 @@ fn group(take given: List<Decision>, serials: [u32?], repeated: Set<u32>) -> Lis
   by_record
 }
 
+// An answer's question and letter can't be checked until its sheet is read.
+fn mismatch(decision: Decision, serials: [u32?], repeated: Set<u32>) -> Problem? {
+  if not 1 <= decision.record <= serials.size { return :no_such_record }
+
+  found = serials[decision.record - 1]
+  if decision.serial != found.map(serial => Int(serial)) { return :wrong_sheet }
+
+  match decision.ruling {
+    :drop if found is some(serial) and not repeated.has(serial) => :cannot_drop
+    :serial(_) if not (found is some(serial) and repeated.has(serial)) => :cannot_correct
+    :answer(_, _) if found is none => :not_in_review
+    else => none
+  }
+}
+
+fn refuse_differing_corrections(by_record: [List<Decision>]) {
+  claim succeeds == every own in by_record { corrections_agree(own) }
+
+  if by_record.find_where(own => has_two_corrections(own)) is some(at) {
+    fail CorrectionsDiffer { record: at + 1 }
+  }
+}
+
+fn has_two_corrections(given: [Decision]) -> Bool {
+  claim result == not corrections_agree(given)
+
+  first = correction(given) else return false
+  given.any(decision => decision.ruling is :serial(serial) and serial != first)
+}
+
+fn apply_drops_and_corrections(scanned: [u32?], by_record: [List<Decision>]) -> List<u32?> {
+  proved require by_record.size == scanned.size
+
+  claim result == current_serials(scanned, by_record)
+
+  List.filled_by(scanned.size, at => {
+    if has_drop(by_record[at]) { none } else { correction(by_record[at]) else scanned[at] }
+  })
+}
+
+// A record that's corrected to a serial can't stand in for those that were scanned with it.
+fn refuse_lost_serials(scanned: [u32?], current: [u32?]) {
+  proved require current.size == scanned.size
+
+  claim if succeeds {
+    every serial: u32 {
+      if scanned.has(serial) {
+        any at, own in scanned { own == serial and current[at] == serial }
+      }
+    }
+  }
+
+  var kept = Set<u32>()
+  for at, found in current {
+    invariant every serial: u32 {
+      if kept.has(serial) {
+        any done in 0..at { scanned[done] == serial and current[done] == serial }
+      }
+    }
+
+    if found is some(serial) and found == scanned[at] { kept.add(serial) }
+  }
+
+  for at, found in scanned {
+    invariant every serial: u32 {
+      if scanned[..at].has(serial) { kept.has(serial) }
+    }
+
+    if found is some(serial) and not kept.has(serial) { fail NoRecordLeft { serial } }
+  }
+}
+
+fn refuse_taken_serials(scanned: [u32?], current: [u32?]) {
+  proved require current.size == scanned.size
+
+  claim fails == any at, found in current {
+    found is not none and found != scanned[at] and scanned.has(found)
+  }
+
+  in_use = Set.of(scanned)
+  for at, found in current {
+    if found is some(serial) and found != scanned[at] and in_use.has(found) {
+      fail SerialTaken { record: at + 1, serial }
+    }
+  }
+}
+
 pub fn has_drop(given: [Decision]) -> Bool {
   claim result == is_dropped(given)
 
@@ -236,28 +289,15 @@ pub fn correction(given: [Decision]) -> u32? {
   none
 }
 
-fn has_two_corrections(given: [Decision]) -> Bool {
-  claim result == not corrections_agree(given)
+proof fn gains_no_record(serial: u32, scanned: [u32?], current: [u32?]) {
+  require current.size == scanned.size
+  require every at, found in current {
+    if found == serial { scanned[at] == serial }
+  }
 
-  first = correction(given) else return false
-  given.any(decision => decision.ruling is :serial(serial) and serial != first)
-}
+  claim current.count_of(serial) <= scanned.count_of(serial)
 
-fn serial_left(scanned: u32?, given: [Decision]) -> u32? {
-  if has_drop(given) { none } else { correction(given) else scanned }
-}
-
-// An answer's question and letter can't be checked until its sheet is read.
-fn mismatch(decision: Decision, serials: [u32?], repeated: Set<u32>) -> Problem? {
-  if not 1 <= decision.record <= serials.size { return :no_such_record }
-
-  found = serials[decision.record - 1]
-  if decision.serial != found.map(serial => Int(serial)) { return :wrong_sheet }
-
-  match decision.ruling {
-    :drop if found is some(serial) and not repeated.has(serial) => :cannot_drop
-    :serial(_) if not (found is some(serial) and repeated.has(serial)) => :cannot_correct
-    :answer(_, _) if found is none => :not_in_review
-    else => none
+  if current.size > 0 {
+    gains_no_record(serial, scanned[..current.size - 1], current[..current.size - 1])
   }
 }

@@ -7,6 +7,7 @@ test "a serial is repeated until only one of its records is left" {
   damage = decision(2, none, :drop)
   one = Ledger.new(in_file, [first, damage, first])
   expect one.by_record == [[first, first], [damage], [], [], []]
+  expect one.current == [none, none, 0, 7, 7]
   expect one.still_repeated.keys() == [7]
 
   two = Ledger.new(in_file, [decision(5, 7, :drop), first])
