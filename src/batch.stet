@@ -188,22 +188,22 @@ fn settle_piece(edit results: Settlement, rest: [u8], book: Ledger) -> Size {
   proved require is_settled_up_to(results, book, rest)
 
   spec at = old results.record_count
-  spec left = book.current
 
   // A sheet that isn't dropped is settled by both readers' readings of it, and its own decisions.
   // **A correction never changes how marks are read,** but only whether the serial is repeated.
-  claim before Settlement.add_sheet(_, serial, comparison, own) {
+  claim before Settlement.add_sheet(_, scanned, serial, comparison, own) {
     records.first_piece(rest).scan is some(scan)
-      and serial == scan.serial
+      and scanned == scan.serial
+      and serial == book.current[at]
       and last Legacy.read(record) returned previous
       and record == rest[..records.record_size(rest)]
-      and comparison == review.compare(scan, previous, left.count_of(left[at]) > 1)
+      and comparison == review.compare(scan, previous, book.current.count_of(serial) > 1)
       and own == book.by_record[at]
       and not ledger.is_dropped(own)
   }
 
   // **Every question that's left in review is one for which an answer is taken.**
-  claim before Settlement.add_sheet(_, _, comparison, own) {
+  claim before Settlement.add_sheet(_, _, _, comparison, own) {
     last settle.check(_, verdicts, _, was_repeated) returned _
       and verdicts == comparison.verdicts
       and every question, verdict in verdicts {
@@ -226,17 +226,17 @@ fn settle_piece(edit results: Settlement, rest: [u8], book: Ledger) -> Size {
   given = book.by_record[results.record_count]
   if piece.scan is some(scan) {
     previous = Legacy.read(rest[..piece.size])
-    serial = ledger.correction(given) else scan.serial
-    comparison = review.compare(scan, previous, book.still_repeated.has(serial))
+    current = book.current[results.record_count]
+    is_repeated = current is some(serial) and book.still_repeated.has(serial)
+    comparison = review.compare(scan, previous, is_repeated)
     settle.check(given, comparison.verdicts, scan.choices, book.repeated.has(scan.serial))
-    if has_drop(given) {
-      results.add_dropped(scan.serial, given)
-    } else {
-      prove left[at] == serial
-      prove left == left[..at] + [left[at]] + left[at + 1..]
-      prove if left[..at].has(serial) { left.count_of(serial) > 1 }
+    if current is some(serial) {
+      prove book.current == book.current[..at] + [current] + book.current[at + 1..]
+      prove if book.current[..at].has(serial) { book.current.count_of(serial) > 1 }
       prove comparison.verdicts[0].reasons.count_of(:repeated_serial) == Int(comparison.is_repeated)
-      results.add_sheet(scan.serial, comparison, given)
+      results.add_sheet(scan.serial, serial, comparison, given)
+    } else {
+      results.add_dropped(scan.serial, given)
     }
   } else if has_drop(given) {
     results.add_dropped(none, given)

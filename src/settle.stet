@@ -68,12 +68,16 @@ pub spec fn may_be_final(
 }
 
 pub spec fn takes_an_answer(verdict: Verdict, was_repeated: Bool) -> Bool {
-  was_repeated or any reason in verdict.reasons { reason != :repeated_serial }
+  was_repeated or verdict.reasons.size > 0
 }
 
 // `read` sends every question of a repeated serial to review, so `was_repeated` goes by the
-// scanned serials. The verdicts' own `repeated_serial` goes by the drops and corrections too.
+// scanned serials. It stays true after a drop or a correction has cleared the verdicts' reason.
 pub fn check(given: [Decision], verdicts: [Verdict], choices: ChoiceCount, was_repeated: Bool) {
+  // The ledger lets no correction make a new repeat, so `read` gave all of these reasons too.
+  proved require was_repeated
+    or every verdict in verdicts { not verdict.reasons.has(:repeated_serial) }
+
   claim succeeds == every decision in given {
     if decision.ruling is :answer(question, answer) {
       1 <= question <= verdicts.size
@@ -97,9 +101,7 @@ fn mismatch(
 ) -> Problem? {
   :answer(question, answer) = decision.ruling else return none
   if not 1 <= question <= verdicts.size { return :not_in_review }
-
-  has_own_reason = verdicts[question - 1].reasons.any(reason => reason is not :repeated_serial)
-  if not was_repeated and not has_own_reason { return :not_in_review }
+  if not was_repeated and verdicts[question - 1].reasons.is_empty() { return :not_in_review }
   if answer is :single(choice) and choice >= choices { :bad_decision } else { none }
 }
 

@@ -89,10 +89,16 @@ pub fn Settlement.add_damage(edit self) {
   @totals.lines_left += 1
 }
 
-// `scanned` is the serial that decisions name, so only the final answers go under a corrected one.
-pub fn Settlement.add_sheet(edit self, scanned: u32, comparison: Comparison, given: [Decision]) {
-  spec serial = ledger.correction_in(given) else scanned
-
+// `serial` is the ledger's current one. Only the final answers go under it, since decisions name
+// the scanned one.
+pub fn Settlement.add_sheet(
+  edit self,
+  scanned: u32,
+  serial: u32,
+  comparison: Comparison,
+  given: [Decision],
+) {
+  proved require serial == (ledger.correction_in(given) else scanned)
   proved require comparison.verdicts.size > 0
   proved require if has_serial(@finals.lines, serial) {
     comparison.verdicts[0].reasons.has(:repeated_serial)
@@ -137,16 +143,13 @@ pub fn Settlement.add_sheet(edit self, scanned: u32, comparison: Comparison, giv
 
   @record_count += 1
   record = "{@record_count}"
-  correction = ledger.correction(given)
-  if correction is some(corrected) {
-    @corrections.add([record, "{scanned}", "{corrected}", settle.corrected_by(given).join(";")])
-  }
+  add_any_correction(edit @corrections, record, scanned, serial, given)
 
   verdicts = comparison.verdicts
   outcomes = List.filled_by(verdicts.size, at => settle.outcome(verdicts[at], at + 1, given))
   lines_left = outcomes.count(outcome => outcome.answer() is none)
   if lines_left == 0 {
-    add_final_lines(edit @finals, record, "{correction else scanned}", verdicts, outcomes, given)
+    add_final_lines(edit @finals, record, "{serial}", verdicts, outcomes, given)
     @totals.final_sheets += 1
     @totals.decided += outcomes.count(outcome => outcome is :decided(_))
   } else {
@@ -155,6 +158,32 @@ pub fn Settlement.add_sheet(edit self, scanned: u32, comparison: Comparison, giv
     @totals.open_sheets += 1
     @totals.lines_left += lines_left
     @totals.disputed += outcomes.count(outcome => outcome is :disputed)
+  }
+}
+
+// A record that's corrected to its own scanned serial gets a line too.
+fn add_any_correction(
+  edit corrections: Table,
+  record: Str,
+  scanned: u32,
+  serial: u32,
+  given: [Decision],
+) {
+  claim if any decision in given { decision.ruling is :serial(_) } {
+    adds(corrections.lines, old corrections.lines, 1, record, "{scanned}")
+      and corrections.lines[old corrections.lines.size][2] == "{serial}"
+  } else {
+    corrections.lines == old corrections.lines
+  }
+
+  names = settle.corrected_by(given)
+  prove if names.size > 0 { names.has(names[0]) }
+  prove every decision in given {
+    if decision.ruling is :serial(_) { names.has(decision.reviewer) }
+  }
+
+  if not names.is_empty() {
+    corrections.add([record, "{scanned}", "{serial}", names.join(";")])
   }
 }
 

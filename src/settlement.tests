@@ -3,13 +3,13 @@ import ./samples { compared, decision }
 fn mixed_batch() -> Settlement {
   var results = Settlement.new()
   results.add_dropped(8, [decision(1, 8, :answer(1, :blank)), decision(1, 8, :drop, "R2")])
-  results.add_sheet(7, compared(samples.seven_unclear()), [
+  results.add_sheet(7, 7, compared(samples.seven_unclear()), [
     decision(2, 7, :answer(3, :multiple), "Room 4, desk 2"),
     decision(2, 7, :answer(3, :multiple)),
   ])
 
   results.add_damage()
-  results.add_sheet(8, compared(samples.eight_cab()), [
+  results.add_sheet(8, 8, compared(samples.eight_cab()), [
     decision(4, 8, :answer(1, :blank)),
     decision(4, 8, :answer(2, :blank)),
     decision(4, 8, :answer(2, :multiple)),
