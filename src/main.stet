@@ -4,12 +4,13 @@
 import cli
 import error
 import io
-import ./batch
 import ./decisions { Decision, InvalidDecision }
 import ./ledger { CorrectionsDiffer, NoRecordLeft, SerialTaken }
 import ./legacy { Legacy }
 import ./listing { InvalidLine }
+import ./read_batch
 import ./records
+import ./settle_batch
 
 // Reads packed answer sheet scans.
 type Command =
@@ -45,10 +46,10 @@ fn read_scans(scans: Path, folder: Path, expected: SheetCount?) -> u8 {
   // two records have the same serial, and there are as many as were expected.
   claim if succeeds {
     any io.read(path, _) returned bytes {
-      path == scans and any batch.save_results(given, _) returned saved {
+      path == scans and any read_batch.save_results(given, _) returned saved {
         given == bytes
           and result == Int(
-            batch.damaged_bytes_in(bytes) > 0
+            read_batch.damaged_bytes_in(bytes) > 0
               or saved.raw_mismatches > 0
               or not all_differ(records.serials_in(bytes))
               or (expected is some(count) and records.records_in(bytes).size != count)
@@ -62,7 +63,7 @@ fn read_scans(scans: Path, folder: Path, expected: SheetCount?) -> u8 {
     any io.read(path, _) returned bytes { path == scans and records.records_in(bytes).size > 0 }
   }
 
-  totals = batch.save_results(io.read(scans), folder)
+  totals = read_batch.save_results(io.read(scans), folder)
   Console.print("sheets read: {totals.sheets}")
   Console.print("answers accepted: {totals.accepted}")
   Console.print("answers to review: {totals.to_review}, of which changed: {totals.changed}")
@@ -81,7 +82,7 @@ fn settle_scans(scans: Path, folder: Path, files: [cli.File], expected: SheetCou
   // It exits with 0 exactly when no line is left, a sheet is final, and as many are as were
   // expected.
   claim if succeeds {
-    any batch.save_settlement(_, _, _) returned saved {
+    any settle_batch.save_settlement(_, _, _) returned saved {
       result == Int(
         saved.lines_left > 0
           or saved.final_sheets == 0
@@ -95,7 +96,7 @@ fn settle_scans(scans: Path, folder: Path, files: [cli.File], expected: SheetCou
     given.append(decisions.parse(file.text(), io.read(file.path())))
   }
 
-  totals = batch.save_settlement(io.read(scans), given, folder)
+  totals = settle_batch.save_settlement(io.read(scans), given, folder)
   Console.print("sheets final: {totals.final_sheets}")
   Console.print("sheets open: {totals.open_sheets}")
   Console.print("records dropped: {totals.dropped}")

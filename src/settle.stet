@@ -1,5 +1,5 @@
-// Settles one sheet's questions. `given` is always the decisions for that sheet's record, and
-// questions count from 1.
+// Says what becomes of each of one sheet's questions, and who decided it. `given` is always the
+// decisions that the ledger filed under that sheet's record, and questions count from 1.
 import ./decisions { Decision, InvalidDecision, Problem }
 import ./ledger
 import ./review { Verdict }

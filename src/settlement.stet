@@ -1,4 +1,5 @@
-// Writes the results of `settle` as four CSV tables, which README.md describes.
+// Writes the results of `settle` as four CSV tables, which README.md describes. A sheet is final
+// only if settle.stet leaves none of its questions open.
 part settlement_spec
 
 import ./decisions { Decision }
