@@ -1,7 +1,7 @@
 // Tells marks from erasures, by how dark they are beside the same sheet's paper and pencil.
 part proofs/marks
 
-import ./scan { Answer, Darkness, Row }
+import ./scan { Answer, Choice, ChoiceCount, Darkness, Row }
 
 // A bubble that's less than this much darker than the paper is empty.
 const min_visible = 6
@@ -131,14 +131,54 @@ pub fn Pencil.shade(self, darkness: Darkness) -> Shade {
   if 100 * ink >= unclear_percent * Int(@strength) { :unclear } else { :erasure }
 }
 
-// A scan can't tell a scanner's streak from pencil, so any column that's never empty may be one.
-pub fn Pencil.may_be_streak(self, rows: [Row], column: Size) -> Bool {
-  rows.size >= min_streak_rows and rows.all(row => @shade(row.bubbles[column]) != :empty)
+// Whether five or more rows were read, and that choice's bubble is 6 or more above the paper in
+// all.
+pub spec fn is_streak(choice: Int, questions: [List<Darkness>?], paper: Int) -> Bool {
+  questions.count(found => found is not none) >= 5 and every found in questions {
+    if found is some(bubbles) { 0 <= choice < bubbles.size and bubbles[choice] >= paper + 6 }
+  }
 }
 
-pub type Doubt = unknown_pencil | multiple_marks | unclear_mark | lone_erasure | uneven_paper
+// A scan can't tell a scanner's streak from pencil, so any choice that's never empty may be one.
+// Each question has its bubbles from A on, or none if its row is missing.
+pub fn Pencil.find_streaks(
+  self,
+  questions: [List<Darkness>?],
+  choices: ChoiceCount,
+) -> List<Choice> {
+  proved require every found in questions {
+    if found is some(bubbles) { bubbles.size == choices }
+  }
+
+  claim every choice: Choice { result.has(choice) == is_streak(choice, questions, @paper) }
+
+  var streaks = List<Choice>()
+  if questions.count(found => found is not none) < min_streak_rows { return streaks }
+
+  for choice in 0..choices {
+    is_ever_empty =
+      questions.any(found => found is some(bubbles) and @shade(bubbles[choice]) == :empty)
+    if not is_ever_empty { streaks.push(choice) }
+  }
+
+  streaks
+}
+
+// A row gets only the first of these that applies.
+pub type Doubt =
+  | unknown_pencil
+  | multiple_marks
+  | unclear_mark
+  | lone_erasure
+  | uneven_paper
+  | may_be_streak
 
 pub data Judgment { answer: Answer, doubt: Doubt? }
+
+// Whether there's no doubt, or only one that takes the other rows to see.
+pub spec fn is_clear_alone(judgment: Judgment) -> Bool {
+  judgment.doubt is none | some(:may_be_streak)
+}
 
 // Whether someone looking at these bubbles would have no reason to dispute the answer: a choice is
 // visible, and over one and a half times as dark against the paper as any other, and a blank has
@@ -201,12 +241,18 @@ spec fn is_on_paper(bubbles: [Darkness], paper: Int) -> Bool {
 }
 
 // Whether the answer is what's marked, and the doubt is the first that applies.
-pub spec fn is_judgment_of(judgment: Judgment, bubbles: [Darkness], pencil: Pencil) -> Bool {
+pub spec fn is_judgment_of(
+  judgment: Judgment,
+  bubbles: [Darkness],
+  pencil: Pencil,
+  streaks: [Choice],
+) -> Bool {
   is_known = is_known_pencil(pencil)
   marked = bubbles.count(darkness => has_shade(darkness, :mark, pencil))
   is_unclear = bubbles.any(darkness => has_shade(darkness, :unclear, pencil))
   is_erased = bubbles.any(darkness => has_shade(darkness, :erasure, pencil))
   is_clear = is_known and not is_unclear and (marked == 1 or (marked == 0 and not is_erased))
+  is_streaked = judgment.answer is :single(choice) and streaks.has(choice)
 
   is_right_answer = match judgment.answer {
     :blank => marked == 0
@@ -221,31 +267,37 @@ pub spec fn is_judgment_of(judgment: Judgment, bubbles: [Darkness], pencil: Penc
     some(:unclear_mark) => is_known and marked <= 1 and is_unclear
     some(:lone_erasure) => is_known and marked == 0 and not is_unclear and is_erased
     some(:uneven_paper) => is_clear and not is_on_paper(bubbles, pencil.paper)
-    none => is_clear and is_on_paper(bubbles, pencil.paper)
+    some(:may_be_streak) => is_clear and is_on_paper(bubbles, pencil.paper) and is_streaked
+    none => is_clear and is_on_paper(bubbles, pencil.paper) and not is_streaked
   }
 }
 
-pub fn Pencil.judge(self, bubbles: [Darkness]) -> Judgment {
+// `streaks` is what `find_streaks` found on the row's sheet.
+pub fn Pencil.judge(self, bubbles: [Darkness], streaks: [Choice]) -> Judgment {
   require bubbles.size <= 8
 
-  claim is_judgment_of(result, bubbles, self)
-  claim if result.doubt is none { is_plain(result.answer, bubbles, @paper) }
+  claim is_judgment_of(result, bubbles, self, streaks)
+  claim if is_clear_alone(result) { is_plain(result.answer, bubbles, @paper) }
 
   // **A mark that stands out isn't overlooked,** even if its row's paper isn't like the sheet's.
-  claim if result.doubt is none { is_plain_in_row(result.answer, bubbles) }
+  claim if is_clear_alone(result) { is_plain_in_row(result.answer, bubbles) }
 
   // **An erasure is never taken over a darker mark,** even in an answer that's only proposed.
   claim if result.answer is :single(choice) {
     every other, darkness in bubbles { other == choice or darkness < bubbles[choice] }
   }
 
-  // One mark, with nothing but erasures beside it, doesn't trouble a person.
+  // One mark, with nothing but erasures beside it, doesn't trouble a person unless it may be a
+  // streak.
   claim if is_known_pencil(self) and is_on_paper(bubbles, @paper) {
     every choice, chosen in bubbles {
       if 100 * (chosen - @paper) >= 65 * @strength and every other, darkness in bubbles {
         other == choice or 100 * (darkness - @paper) < 40 * @strength
       } {
-        result.answer is :single(found) and found == choice and result.doubt is none
+        result.answer is :single(found)
+          and found == choice
+          and is_clear_alone(result)
+          and (result.doubt is none) == (not streaks.has(choice))
       }
     }
   }
@@ -257,10 +309,10 @@ pub fn Pencil.judge(self, bubbles: [Darkness]) -> Judgment {
     some(choice) => if first_mark == last_mark { :single(choice) } else { :multiple }
   }
 
-  Judgment { answer, doubt: @doubt(answer, bubbles) }
+  Judgment { answer, doubt: @doubt(answer, bubbles, streaks) }
 }
 
-fn Pencil.doubt(self, answer: Answer, bubbles: [Darkness]) -> Doubt? {
+fn Pencil.doubt(self, answer: Answer, bubbles: [Darkness], streaks: [Choice]) -> Doubt? {
   if not @is_reliable() { return :unknown_pencil }
   if answer == :multiple { return :multiple_marks }
   if bubbles.any(darkness => @shade(darkness) == :unclear) { return :unclear_mark }
@@ -273,5 +325,5 @@ fn Pencil.doubt(self, answer: Answer, bubbles: [Darkness]) -> Doubt? {
   // On the clean part of a sheet that's mostly grey, a mark may be no darker than the grey.
   if bubbles.any(darkness => darkness + min_visible <= @paper) { return :uneven_paper }
 
-  none
+  if answer is :single(choice) and streaks.has(choice) { :may_be_streak } else { none }
 }

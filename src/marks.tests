@@ -14,19 +14,19 @@ test "the shades change at 6 above the paper, and at 40% and 65% of the pencil" 
 }
 
 test "each kind of row is judged" {
-  expect firm.judge([3, 44, 2, 4]) == sure(:single(1))
-  expect firm.judge([3, 5, 2, 4]) == sure(:blank)
-  expect firm.judge([18, 3, 18, 44]) == sure(:single(3))
-  expect firm.judge([44, 3, 44, 4]) == Judgment { answer: :multiple, doubt: :multiple_marks }
-  expect firm.judge([44, 3, 22, 4]) == Judgment { answer: :single(0), doubt: :unclear_mark }
-  expect firm.judge([3, 3, 22, 4]) == Judgment { answer: :blank, doubt: :unclear_mark }
-  expect firm.judge([3, 3, 12, 4]) == Judgment { answer: :blank, doubt: :lone_erasure }
+  expect firm.judge([3, 44, 2, 4], []) == sure(:single(1))
+  expect firm.judge([3, 5, 2, 4], []) == sure(:blank)
+  expect firm.judge([18, 3, 18, 44], []) == sure(:single(3))
+  expect firm.judge([44, 3, 44, 4], []) == Judgment { answer: :multiple, doubt: :multiple_marks }
+  expect firm.judge([44, 3, 22, 4], []) == Judgment { answer: :single(0), doubt: :unclear_mark }
+  expect firm.judge([3, 3, 22, 4], []) == Judgment { answer: :blank, doubt: :unclear_mark }
+  expect firm.judge([3, 3, 12, 4], []) == Judgment { answer: :blank, doubt: :lone_erasure }
 }
 
 test "a row with several doubts gets the gravest" {
-  expect Pencil { ..firm, marked_rows: 2 }.judge([44, 44, 22, 12]).doubt == :unknown_pencil
-  expect firm.judge([44, 44, 22, 12]).doubt == :multiple_marks
-  expect firm.judge([3, 3, 22, 12]).doubt == :unclear_mark
+  expect Pencil { ..firm, marked_rows: 2 }.judge([44, 44, 22, 12], []).doubt == :unknown_pencil
+  expect firm.judge([44, 44, 22, 12], []).doubt == :multiple_marks
+  expect firm.judge([3, 3, 22, 12], []).doubt == :unclear_mark
 }
 
 test "the same darkness is a mark in a light pencil, and an erasure in a heavy one" {
@@ -49,7 +49,7 @@ test "the paper and the pencil are quartiles, whatever order the rows come in" {
 }
 
 test "with a faint pencil or too few marks, even a blank row is doubtful" {
-  expect pencil_of([[17, 2], [2, 17], [17, 2]]).judge([2, 2]) == sure(:blank)
+  expect pencil_of([[17, 2], [2, 17], [17, 2]]).judge([2, 2], []) == sure(:blank)
 
   sheets: List<List<List<Darkness>>> = [
     [[16, 2], [2, 16], [16, 2]],
@@ -58,20 +58,32 @@ test "with a faint pencil or too few marks, even a blank row is doubtful" {
     [[50, 50], [50, 50], [50, 50]],
   ]
 
-  expect pencil_of(sheets[each(0..4)]).judge([2, 2]).doubt == :unknown_pencil
+  expect pencil_of(sheets[each(0..4)]).judge([2, 2], []).doubt == :unknown_pencil
 }
 
 test "the pencil is unknown if its usual mark is under 65% of the darkest" {
-  expect pencil_of([[28, 2], [2, 28], [2, 42]]).judge([28, 2]) == sure(:single(0))
-  expect pencil_of([[28, 2], [2, 28], [2, each(43, 63)]]).judge([28, 2])
+  expect pencil_of([[28, 2], [2, 28], [2, 42]]).judge([28, 2], []) == sure(:single(0))
+  expect pencil_of([[28, 2], [2, 28], [2, each(43, 63)]]).judge([28, 2], [])
     == Judgment { answer: :single(0), doubt: :unknown_pencil }
 }
 
 test "a row is doubtful if a bubble is 6 or more lighter than the sheet's paper" {
   grey = Pencil { ..firm, paper: 20, darkest: 60 }
-  expect grey.judge([15, 25, 20]) == sure(:blank)
-  expect grey.judge([14, 25, 20]) == Judgment { answer: :blank, doubt: :uneven_paper }
-  expect grey.judge([14, 25, 60]) == Judgment { answer: :single(2), doubt: :uneven_paper }
+  expect grey.judge([15, 25, 20], []) == sure(:blank)
+  expect grey.judge([14, 25, 20], []) == Judgment { answer: :blank, doubt: :uneven_paper }
+  expect grey.judge([14, 25, 60], []) == Judgment { answer: :single(2), doubt: :uneven_paper }
+}
+
+test "a choice may be a streak if it's visible in each of five or more rows read" {
+  rows = List<List<Darkness>?>.filled(4, [44, 9, 9]) + [none]
+  expect firm.find_streaks(rows, 3) == []
+  expect firm.find_streaks(rows + [[9, 44, 8]], 3) == [0, 1]
+}
+
+test "a streak is the last of the doubts, and is only about the choice that's marked" {
+  expect firm.judge([44, 9, 3], [0, 1]) == Judgment { answer: :single(0), doubt: :may_be_streak }
+  expect firm.judge([44, 9, 3], [1]) == sure(:single(0))
+  expect firm.judge([44, 22, 3], [0, 1]).doubt == :unclear_mark
 }
 
 type Paper = Int where 0 <= it <= 15
@@ -95,6 +107,6 @@ test "a tidy candidate is read without doubt, on any paper and with any pencil" 
   })
 
   pencil = pencil_of(questions)
-  expect questions.map(bubbles => pencil.judge(bubbles))
+  expect questions.map(bubbles => pencil.judge(bubbles, []))
     == responses.map(response => sure(:single(response.chosen)))
 }

@@ -8,12 +8,7 @@ import ./timing { Fault, Feed }
 pub data Response { bubbles: List<Darkness>, judgment: Judgment }
 
 // There's an item in `responses` for each question, which is none if its row is missing.
-pub data Sheet {
-  feed: Feed,
-  pencil: Pencil,
-  responses: List<Response?>,
-  streaks: List<Choice>,  // the choices whose marks may be a streak
-}
+pub data Sheet { feed: Feed, pencil: Pencil, streaks: List<Choice>, responses: List<Response?> }
 
 // Only the first and last rows show that a form was printed in place. One that has lost its last
 // row gives the same scan as one that's printed a row too high and has lost its first. And what's
@@ -61,14 +56,20 @@ pub fn read_sheet(scan: Scan) -> Reading uses nothing {
     }
   }
 
-  // Every row is judged by the paper and the pencil that were measured from this sheet's own rows.
+  // Every row is judged by the paper, the pencil and the streaks of this sheet's own rows.
   claim if result is :judged(sheet) { marks.is_pencil_of(sheet.pencil, scan.rows) }
+  claim if result is :judged(sheet) {
+    every choice: Choice {
+      sheet.streaks.has(choice) == is_always_visible(choice, scan, sheet.feed, sheet.pencil.paper)
+    }
+  }
+
   claim if result is :judged(sheet) {
     every found in sheet.responses {
       if found is some(response) {
-        response.judgment == sheet.pencil.judge(response.bubbles)
-          and marks.is_judgment_of(response.judgment, response.bubbles, sheet.pencil)
-          and if response.judgment.doubt is none {
+        response.judgment == sheet.pencil.judge(response.bubbles, sheet.streaks)
+          and marks.is_judgment_of(response.judgment, response.bubbles, sheet.pencil, sheet.streaks)
+          and if marks.is_clear_alone(response.judgment) {
             marks.is_plain(response.judgment.answer, response.bubbles, sheet.pencil.paper)
           }
       }
@@ -78,15 +79,9 @@ pub fn read_sheet(scan: Scan) -> Reading uses nothing {
   // **What may be an erasure is always in doubt,** even if erasures outnumber the sheet's marks.
   claim if result is :judged(sheet) {
     every found in sheet.responses {
-      if found is some(Response { bubbles, judgment }) and judgment.doubt is none {
+      if found is some(Response { bubbles, judgment }) and marks.is_clear_alone(judgment) {
         marks.cannot_be_erasure(judgment.answer, bubbles, scan.rows, sheet.pencil.paper)
       }
-    }
-  }
-
-  claim if result is :judged(sheet) {
-    every choice: Choice {
-      sheet.streaks.has(choice) == is_always_visible(choice, scan, sheet.feed, sheet.pencil.paper)
     }
   }
 
@@ -96,22 +91,12 @@ pub fn read_sheet(scan: Scan) -> Reading uses nothing {
   }
 
   pencil = Pencil.measure(scan.rows)
+  streaks = pencil.find_streaks(layout.questions, scan.choices)
   responses = layout.questions.map(found => {
-    found.map(bubbles => Response { bubbles, judgment: pencil.judge(bubbles) })
+    found.map(bubbles => Response { bubbles, judgment: pencil.judge(bubbles, streaks) })
   })
 
-  streaks = find_streaks(scan, layout.feed, pencil)
-  :judged(Sheet { feed: layout.feed, pencil, responses, streaks })
-}
-
-fn find_streaks(scan: Scan, feed: Feed, pencil: Pencil) -> List<Choice> {
-  var streaks = List<Choice>()
-  for choice in 0..scan.choices {
-    column = if feed == :upright { choice } else { scan.choices - 1 - choice }
-    if pencil.may_be_streak(scan.rows, column) { streaks.push(choice) }
-  }
-
-  streaks
+  :judged(Sheet { feed: layout.feed, pencil, streaks, responses })
 }
 
 // Returns none if the question's row is missing, or the whole sheet was refused.

@@ -267,7 +267,6 @@ pub fn reason_name(reason: Reason) -> Text {
     :missing_row => "missing_row"
     :may_be_shifted => "may_be_shifted"
     :doubtful(doubt) => doubt.name
-    :may_be_streak => "may_be_streak"
     :changed => "changed"
     :repeated_serial => "repeated_serial"
   }

@@ -47,7 +47,7 @@ pub spec fn reason_word(reason: Reason) -> Text {
     :doubtful(:lone_erasure) => "lone_erasure"
     :doubtful(:uneven_paper) => "uneven_paper"
     :doubtful(:unknown_pencil) => "unknown_pencil"
-    :may_be_streak => "may_be_streak"
+    :doubtful(:may_be_streak) => "may_be_streak"
     :missing_row => "missing_row"
     :may_be_shifted => "may_be_shifted"
     :refused(:wrong_length) => "wrong_length"

@@ -11,7 +11,6 @@ pub type Reason =
   | missing_row
   | may_be_shifted
   | doubtful(Doubt)
-  | may_be_streak
   | changed
   | repeated_serial
 
@@ -66,11 +65,6 @@ spec fn applies(
     :may_be_shifted =>
       judgment is not none and reading is :judged(sheet) and lacks_a_needed_row(sheet)
     :doubtful(doubt) => judgment is some(ours) and ours.doubt == doubt
-    :may_be_streak => judgment is some(ours)
-      and ours.doubt is none
-      and ours.answer is :single(choice)
-      and reading is :judged(sheet)
-      and sheet.streaks.has(choice)
     :changed => judgment is some(ours) and old_answer is some(theirs) and ours.answer != theirs
     :repeated_serial => is_repeated
   }
@@ -107,8 +101,7 @@ pub fn compare(scan: Scan, previous: OldReading?, is_repeated: Bool) -> Comparis
   }
 
   // An answer stands exactly when the readers agree on it and on every raw value, the new one has
-  // no doubt, it can't be a streak, and the sheet has the rows that it needs and a serial of its
-  // own.
+  // no doubt, and the sheet has the rows that it needs and a serial of its own.
   claim every question, verdict in result.verdicts {
     (verdict.accepted() is not none)
       == (previous is some(theirs)
@@ -118,7 +111,6 @@ pub fn compare(scan: Scan, previous: OldReading?, is_repeated: Bool) -> Comparis
         and not lacks_a_needed_row(sheet)
         and result.reading.response(question) is some(response)
         and response.judgment.doubt is none
-        and not (response.judgment.answer is :single(choice) and sheet.streaks.has(choice))
         and response.judgment.answer == theirs.answers[question])
   }
 
@@ -167,33 +159,24 @@ pub fn compare(scan: Scan, previous: OldReading?, is_repeated: Bool) -> Comparis
 
 // `old_answer` is none if the raw values differ.
 fn decide(reading: Reading, question: Size, old_answer: Answer?, is_repeated: Bool) -> Verdict {
-  var reasons = List<Reason>()
+  var reasons = List<Reason>(), new_answer: Answer? = none
   if old_answer is none { reasons.push(:raw_values_differ) }
 
-  judgment = reading.response(question)?.judgment
-  if reading is :refused(fault) {
-    reasons.push(:refused(fault))
-  } else if judgment is none {
-    reasons.push(:missing_row)
-  } else if reading is :judged(sheet) and sheet.may_be_shifted() {
-    reasons.push(:may_be_shifted)
-  }
-
-  if judgment is some(found) {
-    if found.doubt is some(doubt) {
-      reasons.push(:doubtful(doubt))
-    } else if reading is :judged(sheet)
-        and found.answer is :single(choice)
-        and sheet.streaks.has(choice) {
-      reasons.push(:may_be_streak)
+  match reading {
+    :refused(fault) => reasons.push(:refused(fault))
+    :judged(sheet) => if sheet.responses[question]?.judgment is some(judgment) {
+      new_answer = judgment.answer
+      if sheet.may_be_shifted() { reasons.push(:may_be_shifted) }
+      if judgment.doubt is some(doubt) { reasons.push(:doubtful(doubt)) }
+      if old_answer is some(answer) and answer != judgment.answer { reasons.push(:changed) }
+    } else {
+      reasons.push(:missing_row)
     }
-
-    if old_answer is some(answer) and answer != found.answer { reasons.push(:changed) }
   }
 
   if is_repeated { reasons.push(:repeated_serial) }
 
-  Verdict { new_answer: judgment?.answer, old_answer, reasons }
+  Verdict { new_answer, old_answer, reasons }
 }
 
 // **Another sheet never changes how marks are read.** It only adds a reason, after any others.

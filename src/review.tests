@@ -91,15 +91,19 @@ test "a streak is visible from 6 above the paper, on the same choice either way 
   faint = Darkness(each(7, 8))
   scan = samples.upright(List<List<Darkness>>.filled(4, [45, 2, 2]) + [[faint, 2, 45]])
   found = reasons(if each(true, false) { scan } else { samples.reversed(scan) })
-  expect found.map(own => own.has(:may_be_streak)) == List.filled(4, faint == 8) + [false]
+  expect found.map(own => own.has(:doubtful(:may_be_streak)))
+    == List.filled(4, faint == 8) + [false]
 }
 
 test "a streak gives way to any other doubt, but doesn't hide a change" {
   var scan = samples.upright(List<List<Darkness>>.filled(5, [30, 9, 9]))
   scan.rows[0].bubbles[1] = 3
   scan.rows[1].bubbles[0] = 27
-  expect reasons(scan)[..3]
-    == [[:doubtful(:uneven_paper)], [:may_be_streak, :changed], [:may_be_streak]]
+  expect reasons(scan)[..3] == [
+    [:doubtful(:uneven_paper)],
+    [:doubtful(:may_be_streak), :changed],
+    [:doubtful(:may_be_streak)],
+  ]
 }
 
 test "all of a sheet that can't be placed goes to review" {

@@ -93,6 +93,10 @@ pub spec fn has_fault(sheet: Scan, fault: Fault) -> Bool {
 
 pub fn place(sheet: Scan) -> Placement {
   claim if result is :placed(layout) { fits(sheet, layout.feed) and is_layout_of(layout, sheet) }
+  claim if result is :placed(layout) {
+    layout.questions.count(found => found is not none) == sheet.rows.size
+  }
+
   claim if result is :refused(_) { not fits(sheet, :upright) and not fits(sheet, :reversed) }
   claim if result is :refused(fault) { has_fault(sheet, fault) }
 
@@ -110,6 +114,7 @@ pub fn place(sheet: Scan) -> Placement {
 
     invariant done == 0 or fits(so_far, feed)
     invariant is_layout_of(Layout { feed, questions }, so_far)
+    invariant questions.count(found => found is not none) == done
 
     question =
       question_at(row.position, feed, sheet.questions) else return :refused(:stray_timing_mark)
