@@ -3,15 +3,12 @@ part report_spec
 
 import ./output { Line, Table }
 import ./reader { Reading }
-import ./review { Comparison, Reason, Verdict }
+import ./review { Comparison, Verdict }
+import ./review_queue
 import ./scan { Answer, Scan }
 
 const answer_columns: List<Text> = [
   "record", "sheet", "question", "answer", "new_reader", "old_reader", "darkness", "erased",
-]
-
-pub const queue_columns: List<Text> = [
-  "record", "sheet", "question", "reasons", "new_reader", "old_reader", "darkness", "erased",
 ]
 
 const sheet_columns: List<Text> = [
@@ -49,7 +46,7 @@ pub type Report {
 pub fn Report.new() -> Report {
   Report {
     answers: Table.new(answer_columns),
-    queue: Table.new(queue_columns),
+    queue: Table.new(review_queue.columns),
     sheets: Table.new(sheet_columns),
   }
 }
@@ -81,7 +78,7 @@ pub fn Report.add_damage(edit self, offset: Size, size: Size) {
   claim @totals == Totals { ..old @totals, damaged: @totals.damaged }
 
   record = @next_record()
-  @queue.add(damage_line(record))
+  @queue.add(review_queue.damage_line(record))
   @sheets.add([record, "", "{offset}", "{size}", "damaged_record", "", "", "", "", "", ""])
   @totals.damaged += 1
 }
@@ -163,11 +160,10 @@ pub fn Report.add_sheet(edit self, offset: Size, size: Size, scan: Scan, compari
       gives_reasons(@queue.lines[old @queue.lines.size + at], done)
     }
 
-    var line = answer_line(record, serial, comparison.reading, question, verdict)
+    line = answer_line(record, serial, comparison.reading, question, verdict)
     @answers.add(line)
     if verdict.accepted() is none {
-      line[3] = verdict.reasons.map(reason_name).join(" ")
-      @queue.add(line)
+      @queue.add(review_queue.question_line(line, verdict.reasons))
     }
   }
 
@@ -205,9 +201,6 @@ pub fn Report.add_sheet(edit self, offset: Size, size: Size, scan: Scan, compari
   if not comparison.raw_values_match { @totals.raw_mismatches += 1 }
   if comparison.is_repeated { @totals.repeated += 1 }
 }
-
-// The queue's line for a run of damage.
-pub fn damage_line(record: Str) -> [Text; 8] { [record, "", "", "damaged_record", "", "", "", ""] }
 
 pub fn answer_line(
   record: Str,
@@ -255,19 +248,5 @@ pub fn answer_text(answer: Answer?) -> Str {
     some(:blank) => "blank"
     some(:multiple) => "multiple"
     none => ""
-  }
-}
-
-pub fn reason_name(reason: Reason) -> Text {
-  claim result == reason_word(reason)
-
-  match reason {
-    :raw_values_differ => "raw_values_differ"
-    :refused(fault) => fault.name
-    :missing_row => "missing_row"
-    :may_be_shifted => "may_be_shifted"
-    :doubtful(doubt) => doubt.name
-    :changed => "changed"
-    :repeated_serial => "repeated_serial"
   }
 }

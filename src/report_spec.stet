@@ -38,26 +38,6 @@ pub spec fn spells_answer(cell: Str, answer: Answer?) -> Bool {
   }
 }
 
-// The words that README.md explains.
-pub spec fn reason_word(reason: Reason) -> Text {
-  match reason {
-    :changed => "changed"
-    :doubtful(:unclear_mark) => "unclear_mark"
-    :doubtful(:multiple_marks) => "multiple_marks"
-    :doubtful(:lone_erasure) => "lone_erasure"
-    :doubtful(:uneven_paper) => "uneven_paper"
-    :doubtful(:unknown_pencil) => "unknown_pencil"
-    :doubtful(:may_be_streak) => "may_be_streak"
-    :missing_row => "missing_row"
-    :may_be_shifted => "may_be_shifted"
-    :refused(:wrong_length) => "wrong_length"
-    :refused(:no_timing_marks) => "no_timing_marks"
-    :refused(:stray_timing_mark) => "stray_timing_mark"
-    :raw_values_differ => "raw_values_differ"
-    :repeated_serial => "repeated_serial"
-  }
-}
-
 // Whether this line of the answers gives that verdict on that question, which counts from 0. The
 // cells `darkness` and `erased` are only tested.
 spec fn is_answer_line(
@@ -82,5 +62,6 @@ spec fn is_answer_line(
 
 // Whether this line of the queue gives the verdict's reasons.
 spec fn gives_reasons(line: [Text], verdict: Verdict) -> Bool {
-  line.size == 8 and line[3] == verdict.reasons.map(reason => reason_word(reason)).join(" ")
+  line.size == 8
+    and line[3] == verdict.reasons.map(reason => review_queue.reason_word(reason)).join(" ")
 }

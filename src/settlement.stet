@@ -8,6 +8,7 @@ import ./output { Line, Table }
 import ./reader { Reading }
 import ./report
 import ./review { Comparison, Verdict }
+import ./review_queue
 import ./scan { Answer }
 import ./settle { Outcome }
 
@@ -59,7 +60,7 @@ pub type Settlement {
 pub fn Settlement.new() -> Settlement {
   Settlement {
     finals: Table.new(final_columns),
-    queue: Table.new(report.queue_columns),
+    queue: Table.new(review_queue.columns),
     dropped: Table.new(dropped_columns),
     corrections: Table.new(correction_columns),
   }
@@ -86,7 +87,7 @@ pub fn Settlement.add_damage(edit self) {
   claim @finals.lines == old @finals.lines and @corrections.lines == old @corrections.lines
 
   @record_count += 1
-  @queue.add(report.damage_line("{@record_count}"))
+  @queue.add(review_queue.damage_line("{@record_count}"))
   @totals.lines_left += 1
 }
 
@@ -267,10 +268,6 @@ fn open_line(
 ) -> [Text; 8] {
   claim result[0] == record and result[1] == serial and is_open_line(result, at, verdict, outcome)
 
-  var reasons = verdict.reasons.map(report.reason_name)
-  if outcome is :disputed { reasons.push("disputed") }
-
-  var line = report.answer_line(record, serial, reading, at, verdict)
-  line[3] = reasons.join(" ")
-  line
+  line = report.answer_line(record, serial, reading, at, verdict)
+  review_queue.question_line(line, verdict.reasons, is_disputed: outcome is :disputed)
 }

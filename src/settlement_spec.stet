@@ -32,7 +32,7 @@ spec fn is_final_line(line: [Text], at: Int, verdict: Verdict, given: [Decision]
 }
 
 spec fn is_open_line(line: [Text], at: Int, verdict: Verdict, outcome: Outcome) -> Bool {
-  words = verdict.reasons.map(reason => report.reason_word(reason))
+  words = verdict.reasons.map(reason => review_queue.reason_word(reason))
   line.size == 8
     and line[2] == signed_decimal(at + 1)
     and line[3] == (if outcome is :disputed { words + ["disputed"] } else { words }).join(" ")
