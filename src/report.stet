@@ -26,6 +26,16 @@ pub data Totals {
   repeated: Size = 0,  // records whose serial is on another record too
 }
 
+fn Totals.add(edit self, more: Totals) {
+  @sheets += more.sheets
+  @accepted += more.accepted
+  @to_review += more.to_review
+  @changed += more.changed
+  @raw_mismatches += more.raw_mismatches
+  @damaged += more.damaged
+  @repeated += more.repeated
+}
+
 // No cell holds text from the input, so none can be taken for a spreadsheet's formula.
 pub type Report {
   pub readonly answers: Table,
@@ -85,20 +95,15 @@ pub fn Report.add_damage(edit self, offset: Size, size: Size) {
 
 pub fn Report.add_sheet(edit self, offset: Size, size: Size, scan: Scan, comparison: Comparison) {
   spec number = signed_decimal(old @sheets.lines.size + 1)
-  spec queued = comparison.verdicts.filter(verdict => verdict.reasons.size > 0)
 
   // **Each question gets one line,** in order, after the lines that were there.
-  claim (old @answers.lines).is_prefix_of(@answers.lines)
-    and @answers.lines.size == old @answers.lines.size + comparison.verdicts.size
-    and every question, verdict in comparison.verdicts {
-      is_answer_line(
-        @answers.lines[old @answers.lines.size + question],
-        number,
-        "{scan.serial}",
-        question,
-        verdict,
-      )
-    }
+  claim adds_answers(
+    @answers.lines,
+    old @answers.lines,
+    number,
+    "{scan.serial}",
+    comparison.verdicts,
+  )
 
   // A serial gains an accepted answer only from a verdict of its own.
   claim every other: Int {
@@ -108,11 +113,7 @@ pub fn Report.add_sheet(edit self, offset: Size, size: Size, scan: Scan, compari
   }
 
   // Each that has any reasons gets a line in the queue, which gives them.
-  claim (old @queue.lines).is_prefix_of(@queue.lines)
-    and @queue.lines.size == old @queue.lines.size + queued.size
-    and every at, verdict in queued {
-      gives_reasons(@queue.lines[old @queue.lines.size + at], verdict)
-    }
+  claim adds_reasons(@queue.lines, old @queue.lines, comparison.verdicts)
 
   claim @sheets.lines.last() is some(line)
     and @sheets.lines == old @sheets.lines + [line]
@@ -122,7 +123,7 @@ pub fn Report.add_sheet(edit self, offset: Size, size: Size, scan: Scan, compari
     and line[2] == "{offset}"
     and line[3] == "{size}"
     and line[9] == signed_decimal(@totals.changed - old @totals.changed)
-    and line[10] == signed_decimal(queued.size)
+    and line[10] == signed_decimal(queued(comparison.verdicts).size)
 
   claim @totals.sheets == old @totals.sheets + 1 and @totals.damaged == old @totals.damaged
   claim @totals.changed
@@ -132,44 +133,65 @@ pub fn Report.add_sheet(edit self, offset: Size, size: Size, scan: Scan, compari
 
   record = @next_record()
   serial = "{scan.serial}"
+  counts = count_sheet(comparison)
+  add_question_lines(edit @answers, edit @queue, record, serial, comparison)
+  @sheets.add(sheet_line(record, serial, offset, size, comparison, counts))
+  @totals.add(counts)
+}
+
+// Returns the totals of a batch that has just this sheet.
+fn count_sheet(comparison: Comparison) -> Totals {
+  to_review = comparison.verdicts.count(verdict => verdict.accepted() is none)
+  Totals {
+    sheets: 1,
+    accepted: comparison.verdicts.size - to_review,
+    to_review,
+    changed: comparison.verdicts.count(verdict => verdict.reasons.has(:changed)),
+    raw_mismatches: Int(not comparison.raw_values_match),
+    repeated: Int(comparison.is_repeated),
+  }
+}
+
+fn add_question_lines(
+  edit answers: Table,
+  edit queue: Table,
+  record: Str,
+  serial: Str,
+  comparison: Comparison,
+) {
+  proved require is_sound(answers.lines, queue.lines)
+
+  claim is_sound(answers.lines, queue.lines)
+  claim adds_answers(answers.lines, old answers.lines, record, serial, comparison.verdicts)
+  claim adds_reasons(queue.lines, old queue.lines, comparison.verdicts)
+  claim answers.lines.count(line => is_in_review(line))
+    == (old answers.lines).count(line => is_in_review(line))
+      + comparison.verdicts.count(verdict => verdict.accepted() is none)
+
   for question, verdict in comparison.verdicts {
-    invariant every line in @answers.lines { is_in_review(line) or is_agreed(line) }
+    spec done = comparison.verdicts[..question]
 
-    invariant is_queue_of(@queue.lines, @answers.lines)
-    invariant @answers.lines.size == @totals.accepted + @totals.to_review + question
-    invariant @answers.lines.count(line => is_in_review(line))
-      == @totals.to_review + comparison.verdicts[..question].count(done => done.accepted() is none)
-    invariant @queue.lines.size
-      == @answers.lines.count(line => is_in_review(line)) + @totals.damaged
-    invariant (old @answers.lines).is_prefix_of(@answers.lines)
-    invariant every at in 0..question {
-      is_answer_line(
-        @answers.lines[old @answers.lines.size + at],
-        record,
-        serial,
-        at,
-        comparison.verdicts[at],
-      )
-    }
-
-    spec sent = comparison.verdicts[..question].filter(done => done.reasons.size > 0)
-
-    invariant (old @queue.lines).is_prefix_of(@queue.lines)
-      and @queue.lines.size == old @queue.lines.size + sent.size
-    invariant every at, done in sent {
-      gives_reasons(@queue.lines[old @queue.lines.size + at], done)
-    }
+    invariant is_sound(answers.lines, queue.lines)
+    invariant adds_answers(answers.lines, old answers.lines, record, serial, done)
+    invariant adds_reasons(queue.lines, old queue.lines, done)
+    invariant answers.lines.count(line => is_in_review(line))
+      == (old answers.lines).count(line => is_in_review(line))
+        + done.count(earlier => earlier.accepted() is none)
 
     line = answer_line(record, serial, comparison.reading, question, verdict)
-    @answers.add(line)
-    if verdict.accepted() is none {
-      @queue.add(review_queue.question_line(line, verdict.reasons))
-    }
+    answers.add(line)
+    if verdict.accepted() is none { queue.add(review_queue.question_line(line, verdict.reasons)) }
   }
+}
 
-  to_review = comparison.verdicts.count(verdict => verdict.accepted() is none)
-  changed = comparison.verdicts.count(verdict => verdict.reasons.has(:changed))
-  raw_values = if comparison.raw_values_match { "same" } else { "different" }
+fn sheet_line(
+  record: Str,
+  serial: Str,
+  offset: Size,
+  size: Size,
+  comparison: Comparison,
+  counts: Totals,
+) -> [Text; 11] {
   (state, missing, paper, pencil) = match comparison.reading {
     :judged(sheet) => (
       sheet.feed.name,
@@ -180,26 +202,19 @@ pub fn Report.add_sheet(edit self, offset: Size, size: Size, scan: Scan, compari
     :refused(fault) => (fault.name, "", "", "")
   }
 
-  @sheets.add([
+  [
     record,
     serial,
     "{offset}",
     "{size}",
     state,
-    raw_values,
+    if comparison.raw_values_match { "same" } else { "different" },
     missing,
     paper,
     pencil,
-    "{changed}",
-    "{to_review}",
-  ])
-
-  @totals.sheets += 1
-  @totals.accepted += comparison.verdicts.size - to_review
-  @totals.to_review += to_review
-  @totals.changed += changed
-  if not comparison.raw_values_match { @totals.raw_mismatches += 1 }
-  if comparison.is_repeated { @totals.repeated += 1 }
+    "{counts.changed}",
+    "{counts.to_review}",
+  ]
 }
 
 pub fn answer_line(

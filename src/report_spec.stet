@@ -29,6 +29,11 @@ spec fn is_queue_of(queue: [Line], answers: [Line]) -> Bool {
     == answers.filter(line => is_in_review(line)).map(line => shared_cells(line))
 }
 
+// What a Report claims of these two tables together.
+spec fn is_sound(answers: [Line], queue: [Line]) -> Bool {
+  is_queue_of(queue, answers) and every line in answers { is_in_review(line) or is_agreed(line) }
+}
+
 pub spec fn spells_answer(cell: Str, answer: Answer?) -> Bool {
   match answer {
     some(:single(choice)) => cell.size == 1 and cell[0] == 'A' + choice
@@ -64,4 +69,30 @@ spec fn is_answer_line(
 spec fn gives_reasons(line: [Text], verdict: Verdict) -> Bool {
   line.size == 8
     and line[3] == verdict.reasons.map(reason => review_queue.reason_word(reason)).join(" ")
+}
+
+// Whether `lines` is `earlier`, and then a line of the answers for each verdict.
+spec fn adds_answers(
+  lines: [Line],
+  earlier: [Line],
+  record: [u8],
+  serial: [u8],
+  verdicts: [Verdict],
+) -> Bool {
+  earlier.is_prefix_of(lines)
+    and lines.size == earlier.size + verdicts.size
+    and every question, verdict in verdicts {
+      is_answer_line(lines[earlier.size + question], record, serial, question, verdict)
+    }
+}
+
+spec fn queued(verdicts: [Verdict]) -> [Verdict] {
+  verdicts.filter(verdict => verdict.reasons.size > 0)
+}
+
+// Whether `lines` is `earlier`, and then a line of the queue for each verdict that has any reasons.
+spec fn adds_reasons(lines: [Line], earlier: [Line], verdicts: [Verdict]) -> Bool {
+  earlier.is_prefix_of(lines)
+    and lines.size == earlier.size + queued(verdicts).size
+    and every at, verdict in queued(verdicts) { gives_reasons(lines[earlier.size + at], verdict) }
 }
