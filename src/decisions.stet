@@ -48,15 +48,15 @@ pub InvalidDecision is Shown {
   fn text(self) -> LogLine { "{@origin.file}: line {@origin.line}: {@problem.message}" }
 }
 
-// Where each cell is in a row, and how many the header has.
-data Columns {
-  record: Size,
-  sheet: Size,
-  question: Size,
-  decision: Size,
-  reviewer: Size,
-  count: Size,
-}
+// The columns that a header has to name.
+type Column = record | sheet | question | decision | reviewer
+
+fn Column.is_named_by(self, heading: Str) -> Bool { unicode.trim(heading) == @name }
+
+// Where each Column is in a row, and how many cells the header has.
+data Layout { places: List<Size>, width: Size }
+
+fn Layout.cell(self, row: [Text], column: Column) -> Str { cell_at(row, @places[Int(column)]) }
 
 pub fn parse(name: Str, contents: [u8]) -> List<Decision> {
   file = Frozen.of("{name}")
@@ -70,17 +70,17 @@ fn parse_rows(file: Frozen<Text>, contents: [u8]) -> List<Decision> {
   is_utf8 = contents.utf8() is not none
   text = csv.repair(contents.utf8_lossy(), ',', csv.Leniency { trim_around_quotes: true })
   var rows = csv.reader(text, ',')
-  header = if rows.next() { find_columns(rows.row) } else { none }
-  columns = header
+  header = if rows.next() { find_layout(rows.row) } else { none }
+  layout = header
     else fail InvalidDecision { origin: Origin { file, line: rows.line }, problem: :bad_header }
 
   var found = List<Decision>()
   while rows.next() {
     origin = Origin { file, line: rows.line }
-    check_layout(rows.row, columns) catch problem { fail InvalidDecision { origin, problem } }
-    if cell(rows.row, columns.decision) == "" { continue }
+    check_layout(rows.row, layout) catch problem { fail InvalidDecision { origin, problem } }
+    if layout.cell(rows.row, :decision) == "" { continue }
 
-    decision = parse_row(rows.row, columns, origin) catch problem {
+    decision = parse_row(rows.row, layout, origin) catch problem {
       fail InvalidDecision { origin, problem }
     }
 
@@ -94,50 +94,46 @@ fn parse_rows(file: Frozen<Text>, contents: [u8]) -> List<Decision> {
   found
 }
 
-fn find_columns(header: [Text]) -> Columns? {
-  Columns {
-    record: try find_column(header, "record"),
-    sheet: try find_column(header, "sheet"),
-    question: try find_column(header, "question"),
-    decision: try find_column(header, "decision"),
-    reviewer: try find_column(header, "reviewer"),
-    count: header.size,
+// Returns none unless the header names each column exactly once.
+fn find_layout(header: [Text]) -> Layout? {
+  var places = List<Size>()
+  for column in Column.all {
+    if header.count(heading => column.is_named_by(heading)) != 1 { return none }
+    places.push(try header.find_where(heading => column.is_named_by(heading)))
   }
-}
 
-// Returns none unless exactly one column has that name.
-fn find_column(header: [Text], name: Str) -> Size? {
-  if header.count(heading => unicode.trim(heading) == name) != 1 { return none }
-  header.find_where(heading => unicode.trim(heading) == name)
+  Layout { places, width: header.size }
 }
 
 // Even a row that seems to have no decision is checked, since an appended file or an unquoted comma
 // can put one in another column.
-fn check_layout(row: [Text], columns: Columns) {
+fn check_layout(row: [Text], layout: Layout) {
   if is_header(row) { fail Problem.second_header }
-  for column in columns.count..row.size {
-    if cell(row, column) != "" { fail Problem.too_many_cells }
+  for place in layout.width..row.size {
+    if cell_at(row, place) != "" { fail Problem.too_many_cells }
   }
 }
 
 // Only the byte order mark at the very start has been skipped, and an appended file keeps its own.
+// Taking marks out copies the cell, and this runs on every row, so `contains` rules out most cells
+// first. It also keeps a cell with a mark in the middle of a name from counting.
 fn is_header(row: [Text]) -> Bool {
-  ["record", "sheet", "question", "decision", "reviewer"].all(name => {
-    row.any(text => text.contains(name) and unicode.trim(text.replace("\u{feff}", "")) == name)
+  Column.all.all(column => {
+    row.any(text => text.contains(column.name) and column.is_named_by(text.replace("\u{feff}", "")))
   })
 }
 
 // Some spreadsheets leave off the empty cells at the end of a row.
-fn cell(row: [Text], column: Size) -> Str {
-  if column < row.size { unicode.trim(row[column]) } else { "" }
+fn cell_at(row: [Text], place: Size) -> Str {
+  if place < row.size { unicode.trim(row[place]) } else { "" }
 }
 
-fn parse_row(row: [Text], columns: Columns, origin: Origin) -> Decision {
-  record = number(cell(row, columns.record), :no_such_record)
-  sheet = cell(row, columns.sheet)
+fn parse_row(row: [Text], layout: Layout, origin: Origin) -> Decision {
+  record = number(layout.cell(row, :record), :no_such_record)
+  sheet = layout.cell(row, :sheet)
   serial: Int? = if sheet == "" { none } else { number(sheet, :wrong_sheet) }
-  ruling = parse_ruling(cell(row, columns.decision).lower_ascii(), cell(row, columns.question))
-  name = cell(row, columns.reviewer)
+  ruling = parse_ruling(layout.cell(row, :decision).lower_ascii(), layout.cell(row, :question))
+  name = layout.cell(row, :reviewer)
   if name == "" { fail Problem.no_reviewer }
   reviewer = Reviewer.of(name) else fail Problem.unsafe_name
   Decision { record, serial, ruling, reviewer, origin }
