@@ -145,8 +145,6 @@ pub fn Ledger.new(take scanned: List<u32?>, take given: List<Decision>) -> Ledge
 
   prove every serial: u32 {
     if scanned.has(serial) { current.count_of(serial) <= scanned.count_of(serial) }
-  } by {
-    gains_no_record(serial, scanned, current)
   }
 
   Ledger { scanned, current, by_record, repeated, still_repeated: records.repeated_among(current) }
@@ -248,11 +246,7 @@ fn refuse_lost_serials(scanned: [u32?], current: [u32?]) {
     if found is some(serial) and found == scanned[at] { kept.add(serial) }
   }
 
-  for at, found in scanned {
-    invariant every serial: u32 {
-      if scanned[..at].has(serial) { kept.has(serial) }
-    }
-
+  for found in scanned {
     if found is some(serial) and not kept.has(serial) { fail NoRecordLeft { serial } }
   }
 }
@@ -287,17 +281,4 @@ pub fn correction(given: [Decision]) -> u32? {
   }
 
   none
-}
-
-proof fn gains_no_record(serial: u32, scanned: [u32?], current: [u32?]) {
-  require current.size == scanned.size
-  require every at, found in current {
-    if found == serial { scanned[at] == serial }
-  }
-
-  claim current.count_of(serial) <= scanned.count_of(serial)
-
-  if current.size > 0 {
-    gains_no_record(serial, scanned[..current.size - 1], current[..current.size - 1])
-  }
 }

@@ -179,7 +179,6 @@ fn add_any_correction(
   }
 
   names = settle.corrected_by(given)
-  prove if names.size > 0 { names.has(names[0]) }
   prove every decision in given {
     if decision.ruling is :serial(_) { names.has(decision.reviewer) }
   }
