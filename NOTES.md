@@ -4,8 +4,8 @@
 
 1. The darkness that is read for a bubble is exactly what the old reader reads.
 2. No answer changes from the old reader's unless a person is asked to look at it.
-3. Neither the answer key, another sheet nor a correction ever influences how a mark is read. Another
-   sheet can only send an answer to review.
+3. Neither the answer key, another sheet nor a correction ever influences how a mark is read.
+   Another sheet can only send an answer to review.
 4. A missing row never shifts later answers onto other questions. So no answer is accepted from a
    sheet that's read as reversed and has a row missing.
 5. A doubtful answer goes to a person, and so does any choice that's visible in every row read, of
@@ -44,13 +44,14 @@
   LF, CR LF and a lone CR each end one line, in any mix, also for the line numbers in messages.
 - A file of decisions has commas between its cells, and its header's names are in lower case. One
   with only a header is allowed. An empty file, a stray or unclosed quote and a lone CR are refused.
-- A line's missing cells count as empty, and empty cells beyond the header's last column are allowed.
+- A line's missing cells count as empty, and empty cells beyond the header's last column are
+  allowed.
 - `record`, `sheet` and `question` are plain digits, and `007` is 7. A reviewer's name has to be
   UTF-8, and names that differ in case are different reviewers. Any white space counts as a space.
 - An answer or a correction for a dropped record is checked like any other, before it's set aside.
 - A correction may give a record its own scanned serial. The record then keeps that serial, and
   still shares it with any other that does. It has a line in serials.csv.
-- A refusal names one bad line, which may not be the first. `line N` is the line of the file on which
-  that row starts, counting the header, blank lines and line breaks inside quotes.
+- A refusal names one bad line, which may not be the first. `line N` is the line of the file on
+  which that row starts, counting the header, blank lines and line breaks inside quotes.
 - A question can be `disputed` while its serial is still repeated, and by one reviewer alone. The
   dispute lasts until one of the differing decisions is taken out of the files.
