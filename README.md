@@ -244,7 +244,7 @@ else.
   others were scanned with, or a scanned serial has no record left. A correction never changes how
   marks are read, and each corrected sheet that's final has its line in serials.csv.
 - A run that saves its results chooses between exit codes 0 and 1 as the tables above say. For raw
-  values that differ, the proof goes by the total that's printed.
+  values that differ, the proof takes their total as given.
 
 The proofs start from the decisions as they were read. They stop at the text of each table, and at
 the totals as numbers, and they take the claims of Stet's libraries as given. They show that the

@@ -175,7 +175,7 @@ pub type Doubt =
 
 pub data Judgment { answer: Answer, doubt: Doubt? }
 
-// Whether there's no doubt, or only one that takes the other rows to see.
+// Whether there's no doubt, apart from a possible streak.
 pub spec fn is_clear_alone(judgment: Judgment) -> Bool {
   judgment.doubt is none | some(:may_be_streak)
 }
